@@ -1,0 +1,67 @@
+// One version of an operator's log, and how it's read from a file's bytes.
+import ./contact { Contact, Problem }
+
+pub data BadLine { number: Int, problem: Problem }
+
+pub data Logbook {
+  contacts: List<Contact> = [],  // in the file's order, including those that are struck out
+  bad_lines: List<BadLine> = [],
+  has_partial_line: Bool = false,
+  inner_end_marks: Int = 0,  // the END-OF-LOG lines that have a contact after them
+  final_end_marks: Int = 0,  // those that don't
+}
+
+type Line = qso(Contact) | end_mark | other
+
+const header_tags: List<Text> = [
+  "START-OF-LOG", "CALLSIGN", "CONTEST", "CERTIFICATE", "CLAIMED-SCORE", "CLUB", "CREATED-BY",
+  "EMAIL", "GRID-LOCATOR", "LOCATION", "NAME", "OPERATORS", "OFFTIME", "SOAPBOX", "ARRL-SECTION",
+]
+
+const header_prefixes: List<Text> = ["CATEGORY", "ADDRESS", "X-"]
+const byte_order_mark = "\u{feff}"
+
+// A last line with no line break isn't read as a contact, since the rest of it may still be coming.
+pub fn parse(file: [u8]) -> Logbook {
+  lines = (file.strip_prefix(byte_order_mark) else file).split('\n').list()
+  var log = Logbook {}
+  for index, untrimmed in lines {
+    line = untrimmed.trim()
+    if index == lines.size - 1 and not line.equals_no_case_ascii("END-OF-LOG:") {
+      log.has_partial_line = not line.is_empty()
+      break
+    }
+
+    parsed = parse_line(line) catch problem {
+      log.bad_lines.push(BadLine { number: index + 1, problem })
+      continue
+    }
+
+    match take parsed {
+      :qso(contact) => {
+        log.contacts.push(contact)
+        log.inner_end_marks += replace(edit log.final_end_marks, 0)
+      }
+      :end_mark => log.final_end_marks += 1
+      :other => {}
+    }
+  }
+
+  log
+}
+
+fn parse_line(line: [u8]) -> Line {
+  if line.is_empty() or line.starts_with("#") { return :other }
+  (before_colon, some(rest)) = line.cut(':') else fail Problem.unknown_tag
+  tag = before_colon.utf8_lossy().upper_ascii()
+  match tag {
+    "QSO" => :qso(contact.parse(rest, false))
+    "X-QSO" => :qso(contact.parse(rest, true))
+    "END-OF-LOG" => :end_mark
+    else => if is_header(tag) { :other } else { fail Problem.unknown_tag }
+  }
+}
+
+fn is_header(tag: Str) -> Bool {
+  header_tags.any(known => known == tag) or header_prefixes.any(prefix => tag.starts_with(prefix))
+}

@@ -1,0 +1,38 @@
+const first = "QSO: 14025 CW 2027-01-09 1405 W1AW 599 CT DL1AB 599 BY\n"
+const struck = "X-QSO: 7025 CW 2027-01-09 1406 W1AW 599 CT K2CD 599 NY\n"
+
+test "contacts are read in order, past headers, comments and Windows line ends" {
+  file = "\u{feff}START-OF-LOG: 3.0\nCATEGORY-BAND: ALL\n\n# a note\n{first}{struck}END-OF-LOG:"
+  log = parse(file.replace("\n", "\r\n"))
+  expect log.contacts.map(each => (each.slot.describe(), each.is_struck))
+    == [("DL1AB on 20m", false), ("K2CD on 40m", true)]
+  expect log == Logbook { contacts: log.contacts, final_end_marks: 1 }
+}
+
+test "a header needn't be UTF-8" {
+  expect parse(concat(["NAME: J", [0xf6], "rg\n"])) == Logbook {}
+}
+
+test "a line isn't a contact until its line break has been written" {
+  size = each(1..first.size)
+  expect parse(first.bytes[..size]) == Logbook { has_partial_line: true }
+}
+
+test "a bad line is noted, and the rest are read" {
+  log = parse("QS0: 14025\n{first}QSO: 14025\nhello\n")
+  expect log.contacts.size == 1
+  expect log.bad_lines.map(bad => (bad.number, bad.problem))
+    == [(1, :unknown_tag), (3, :bad_exchange), (4, :unknown_tag)]
+}
+
+test "an end mark is only final if no contact follows it" {
+  log = parse("END-OF-LOG:\n{first}END-OF-LOG:\n{struck}END-OF-LOG:\n")
+  expect (log.contacts.size, log.inner_end_marks, log.final_end_marks) == (2, 2, 1)
+}
+
+test "damage to one line never costs another" (position: u8, junk: List<u8>) {
+  at = Int(position) % struck.size
+  log = parse(concat([first, struck.bytes[..at], junk, struck.bytes[at..], first]))
+  expect log.contacts.first() == parse(first).contacts.first()
+  expect log.contacts.last() == parse(first).contacts.first()
+}
