@@ -1,0 +1,80 @@
+// Which contact gets the credit for each station and band, and the score that follows from that.
+import ./contact { Contact, Slot }
+import ./logbook { Logbook }
+
+// Each operator's log, by its file's name.
+pub type Logs = Map<Text, Logbook>
+
+// A contact, and where it is: the name of its log, and its position among that log's contacts.
+pub data Entry { log: Text, position: Size, contact: Contact }
+
+pub data Tally { credits: Map<Slot, Entry>, regions: Set<Text> }
+
+// A point for each credited contact, multiplied by the number of regions among those contacts.
+pub fn Tally.score(self) -> Int { @credits.size * @regions.size }
+
+pub fn count(logs: Logs) -> Tally {
+  claim is_fair(result.credits, logs)
+  claim every region: Text {
+    result.regions.has(region)
+      == any _, credit in result.credits { credit.contact.region == region }
+  }
+
+  credits = award_credits(logs)
+  var regions = Set<Text>()
+  for _, credit in credits { regions.add(credit.contact.region) }
+  Tally { credits, regions }
+}
+
+fn award_credits(logs: Logs) -> Map<Slot, Entry> {
+  claim is_fair(result, logs)
+
+  var credits = Map<Slot, Entry>()
+  for name, log in logs {
+    for position, contact in log.contacts {
+      if contact.is_struck { continue }
+      entry = Entry { log: name, position, contact }
+      if credits.get(contact.slot) is some(holder) and not entry.outranks(holder) { continue }
+      credits[contact.slot] = entry
+    }
+  }
+
+  credits
+}
+
+// Nothing here depends on when a contact reached us, so a restart can't settle a tie another way.
+fn Entry.outranks(self, other: Entry) -> Bool {
+  if @contact.time != other.contact.time { return @contact.time < other.contact.time }
+  if @log != other.log { return @log < other.log }
+  @position < other.position
+}
+
+// Every credit is for a contact that's in the logs and isn't struck out. For every such contact,
+// its slot's credit has gone to it or to one that comes before it.
+pub spec fn is_fair(credits: Map<Slot, Entry>, logs: Logs) -> Bool {
+  (every slot, credit in credits { credit.contact.slot == slot and is_eligible(credit, logs) })
+    and every name, log in logs {
+      every position, contact in log.contacts { is_covered(credits, name, position, contact) }
+    }
+}
+
+spec fn is_eligible(entry: Entry, logs: Logs) -> Bool {
+  logs.get(entry.log) is some(log)
+    and entry.position < log.contacts.size
+    and log.contacts[entry.position] == entry.contact
+    and not entry.contact.is_struck
+}
+
+spec fn is_covered(credits: Map<Slot, Entry>, log: Text, position: Int, contact: Contact) -> Bool {
+  contact.is_struck
+    or credits.get(contact.slot) is some(holder)
+      and (holder.contact.time < contact.time
+        or holder.contact.time == contact.time
+          and (holder.log < log or holder.log == log and holder.position <= position))
+}
+
+// There's only one fair way to give out the credits, whatever order the logs were read in.
+pub proof fn ties_have_one_outcome(logs: Logs, a: Map<Slot, Entry>, b: Map<Slot, Entry>) {
+  require is_fair(a, logs), is_fair(b, logs)
+  claim every slot: Slot { a.get(slot) == b.get(slot) }
+}
