@@ -1,0 +1,51 @@
+import ./logbook
+import ./samples { Sample, file_of_samples, log_of }
+
+const a = "1200 20 K1A MA"
+const b = "1201 20 K2A NY"
+const c = "1202 40 K3A PA"
+
+fn described(before: [Str], after: [Str]) -> List<Text> {
+  between(log_of(before).contacts, log_of(after).contacts)
+    .map(change => change.describe().replace("2027-01-09 ", ""))
+}
+
+test "additions, removals and strikes are told apart" {
+  expect described([a], [a, b]) == ["added K2A on 20m (NY, 1201)"]
+  expect described([a, b, c], [a, c]) == ["removed K2A on 20m (NY, 1201)"]
+  expect described([a, b], ["X {a}", b]) == ["struck out K1A on 20m (MA, 1200)"]
+  expect described(["X {a}", b], [a, b]) == ["restored K1A on 20m (MA, 1200)"]
+}
+
+test "a correction keeps either the call or the minute" {
+  expect described([a, b], ["1200 40 K1B ME", b])
+    == ["corrected K1A on 20m (MA, 1200) to K1B on 40m (ME, 1200)"]
+  expect described([a, b], [b, "1300 20 K1A MA"])
+    == ["corrected K1A on 20m (MA, 1200) to K1A on 20m (MA, 1300)"]
+  expect described([a], [b]) == ["removed K1A on 20m (MA, 1200)", "added K2A on 20m (NY, 1201)"]
+}
+
+test "moving a line changes nothing" { expect described([a, b, c], [c, a, b]).is_empty() }
+
+test "of two lines that are alike, the later is the one that's missing" {
+  expect compare(log_of([a, b, a]).contacts, log_of([a]).contacts).fates
+    == [:kept(0), :removed, :removed]
+  expect compare(log_of([a, "1200 20 K2A MA"]).contacts, log_of(["1200 20 K2A ME"]).contacts).fates
+    == [:corrected(0), :removed]
+}
+
+test "the changes turn the old contacts into the new" (first: List<Sample>, second: List<Sample>) {
+  var contacts = logbook.parse(file_of_samples(first)).contacts
+  wanted = logbook.parse(file_of_samples(second)).contacts
+  changes = between(contacts, wanted)
+  for change in changes {
+    if change is :removed(gone) | :corrected(gone, _) {
+      _ = contacts.remove(contacts.find(gone) else panic("it was there"))
+    }
+
+    if change is :added(fresh) | :corrected(_, fresh) { contacts.push(fresh) }
+  }
+
+  expect contacts.map(contact => with_mark(contact)).sorted()
+    == wanted.map(contact => with_mark(contact)).sorted()
+}
