@@ -1,0 +1,117 @@
+// Whether a new version of a log can be accepted, or may be a rewrite that hasn't finished.
+//
+// Waiting isn't enough to tell, since a writer can stall for any length of time, or die. So a
+// version that changes earlier contacts has to show, by what's in it, that its writer got to the
+// end.
+import ./changes { Comparison, Fate }
+import ./contact { Contact }
+import ./logbook { Logbook }
+
+// What's known about a file's writer.
+pub type Writer =
+  | active    // the file has changed within the settling time
+  | has_open  // it hasn't, but a program has it open for writing
+  | done
+
+// Why a version isn't accepted.
+pub table Hold | message: Str {
+  unsettled    | "it's still changing"
+  partial_line | "its last line is unfinished"
+  still_open   | "a program still has it open for writing"
+  damaged      | "a contact is gone and a line can't be read. Mend or delete that line"
+  cut_short    | "it may have been cut short. If it's complete, add the line END-OF-LOG:"
+  old_end_mark | "contacts used to follow its END-OF-LOG: line. If it's complete, add another"
+}
+
+pub type Verdict = append | rewrite | hold(Hold)
+
+pub fn judge(accepted: Logbook, found: Logbook, writer: Writer) -> Verdict {
+  claim (result is :append) == only_adds(accepted, found)
+  claim if result is :rewrite { not looks_unfinished(accepted, found, writer) }
+
+  // A finished rewrite that's marked as such is never refused.
+  claim if writer is :done and not found.has_partial_line and found.bad_lines.is_empty() {
+    if found.final_end_marks > 0 and found.inner_end_marks >= accepted.inner_end_marks {
+      result is not :hold(_)
+    }
+  }
+
+  if starts_with(found, accepted) { return :append }
+  if writer is :active { return :hold(:unsettled) }
+  if found.has_partial_line { return :hold(:partial_line) }
+
+  // Some programs never close their log, so this is the only sign that they'll ever give.
+  comparison = changes.compare(accepted.contacts, found.contacts)
+  if has_resumed_logging(accepted, found, comparison) { return :rewrite }
+
+  // Even an end mark may be left over from the old version, if that's being overwritten in place.
+  if writer is :has_open { return :hold(:still_open) }
+  if comparison.fates.has(:removed) and found.bad_lines.size > accepted.bad_lines.size {
+    return :hold(:damaged)
+  }
+
+  if has_new_end_mark(accepted, found) { return :rewrite }
+  if not starts_with(accepted, found) and reaches_old_end(accepted, found, comparison) {
+    return :rewrite
+  }
+
+  :hold(if found.final_end_marks > 0 { :old_end_mark } else { :cut_short })
+}
+
+// Every accepted contact is still there, unchanged and in its place.
+pub spec fn only_adds(accepted: Logbook, found: Logbook) -> Bool {
+  accepted.contacts.size <= found.contacts.size
+    and every at, contact in accepted.contacts { found.contacts[at] == contact }
+}
+
+// The ways that a file looks when it's caught in mid-rewrite: still changing, cut inside a line,
+// shorter while its writer has it open, or just the start of what it was.
+pub spec fn looks_unfinished(accepted: Logbook, found: Logbook, writer: Writer) -> Bool {
+  is_shorter = found.contacts.size < accepted.contacts.size
+  writer is :active
+    or found.has_partial_line
+    or is_shorter and writer is :has_open
+    or is_shorter and only_adds(found, accepted) and found.final_end_marks == 0
+}
+
+fn starts_with(log: Logbook, start: Logbook) -> Bool {
+  start.contacts.size <= log.contacts.size and log.contacts[..start.contacts.size] == start.contacts
+}
+
+// The log is as long as it was, and ends with a new contact that's no older than its old last one.
+fn has_resumed_logging(accepted: Logbook, found: Logbook, comparison: Comparison) -> Bool {
+  old_last = accepted.contacts.last() else return false
+  new_last = found.contacts.last() else return false
+  found.contacts.size >= accepted.contacts.size
+    and comparison.added.last() == found.contacts.size - 1
+    and new_last.time >= old_last.time
+}
+
+// A program may append after an end mark, and a later rewrite could be cut just after that mark.
+fn has_new_end_mark(accepted: Logbook, found: Logbook) -> Bool {
+  found.final_end_marks > 0
+    and found.final_end_marks > accepted.inner_end_marks - found.inner_end_marks
+}
+
+// A file is written from front to back, so it's whole if it gets to the old last contact, or to
+// that contact's correction. But if lines have moved, a missing one may just not be written yet.
+fn reaches_old_end(accepted: Logbook, found: Logbook, comparison: Comparison) -> Bool {
+  fates = comparison.fates
+  kept = fates.filter_map(fate => if fate is :kept(at) { at } else { none })
+  if fates.has(:removed) and not kept.is_sorted() { return false }
+
+  last_kept = kept.max() else -1
+  match fates.last() {
+    some(:kept(_)) => true
+    some(:corrected(at)) =>
+      at > last_kept and not moves_before_gap(accepted, fates, found.contacts[at])
+    some(:removed) | none => false
+  }
+}
+
+// A program that sorts by time would write this correction before a contact that's now missing.
+fn moves_before_gap(accepted: Logbook, fates: [Fate], correction: Contact) -> Bool {
+  any index, fate in fates {
+    fate is :removed and correction.time < accepted.contacts[index].time
+  }
+}

@@ -1,0 +1,98 @@
+import ./logbook
+import ./samples { file, log_of }
+
+const a = "1200 20 K1A MA"
+const b = "1202 20 K2A NY"
+const c = "1204 40 K3A PA"
+const d = "1206 40 K4A GA"
+const end = "END-OF-LOG:"
+
+fn verdict(before: [Str], after: [Str], writer: Writer = :done) -> Verdict {
+  judge(log_of(before), log_of(after), writer)
+}
+
+test "an append is accepted at once, and a rewrite when its writer is done" {
+  expect verdict([a], [a, b], each(Writer.all)) == :append
+  expect verdict([a, b, c], [a, c], :active) == :hold(:unsettled)
+  expect verdict([a, b, c], [a, c, end], :has_open) == :hold(:still_open)
+  expect verdict([a, b, c], [a, c]) == :rewrite
+}
+
+test "the last contact can be corrected or struck out" {
+  expect verdict([a, b], [a, "1202 20 K2B NJ"]) == :rewrite
+  expect verdict([a], ["X {a}"]) == :rewrite
+  expect verdict([a, b, c], [a, "1204 40 K3B PA"]) == :rewrite
+}
+
+test "deleting the last contact takes an end mark, or a newer contact" {
+  expect verdict([a, b], [a]) == :hold(:cut_short)
+  expect verdict([a, b], []) == :hold(:cut_short)
+  expect verdict([a, b], [a, end]) == :rewrite
+  expect verdict([a, b], [end]) == :rewrite
+  expect verdict([a, b], [a, c]) == :rewrite
+}
+
+test "a program that keeps its log open is believed once it logs another contact" {
+  expect verdict([a, b, c], [a, c], :has_open) == :hold(:still_open)
+  expect verdict([a, b, c], [a, c, d], :has_open) == :rewrite
+}
+
+test "logging on after a rewrite has died doesn't confirm what it lost" {
+  expect verdict([a, b, c], [a, d]) == :hold(:cut_short)
+}
+
+test "an end mark that had contacts after it doesn't show that a file is complete" {
+  expect verdict([a, end, b], [a, end]) == :hold(:old_end_mark)
+  expect verdict([a, end, b], [a, end, end]) == :rewrite
+}
+
+test "a contact that has become unreadable isn't taken for a deleted one" {
+  expect verdict([a, b, c], [a, "QSO: 14025 CW 20", c]) == :hold(:damaged)
+  expect verdict(["oops", a, b, c], ["oops", a, c]) == :rewrite
+}
+
+test "a file that's being sorted another way isn't finished just because its old end is there" {
+  expect verdict([a, b, c], [c, b]) == :hold(:cut_short)
+  expect verdict([a, b, c], [c, b, a]) == :rewrite
+  expect verdict([a, b, c], [a, "1201 40 K3A PA"]) == :hold(:cut_short)
+}
+
+test "a clock that was an hour slow is corrected only when all of it is" {
+  expect verdict([a, b], ["1300 20 K1A MA"]) == :hold(:cut_short)
+  expect verdict([a, b], ["1300 20 K1A MA", "1302 20 K2A NY"]) == :rewrite
+}
+
+type Edit = keep | fix_call | fix_region | fix_time | strike | delete | insert_before
+
+fn edited(edit_: Edit, n: Int) -> List<Text> {
+  line = "12{n}5 20 K{n}A R{n}"
+  match edit_ {
+    :keep => [line]
+    :fix_call => ["12{n}5 20 K{n}B R{n}"]
+    :fix_region => ["12{n}5 20 K{n}A XX"]
+    :fix_time => ["23{n}5 20 K{n}A R{n}"]
+    :strike => ["X {line}"]
+    :delete => []
+    :insert_before => ["12{n}0 40 N{n}A R{n}", line]
+  }
+}
+
+// The worst case: the writer died, so nothing but the file's bytes shows that it wasn't finished.
+test "a rewrite is held wherever it's cut, and accepted when it's whole" {
+  edits = [each(Edit.all), each(Edit.all), each(Edit.all), each(Edit.all)]
+  var before = List<Text>(), after = List<Text>()
+  for n, edit_ in edits {
+    before.append(edited(:keep, n))
+    after.append(edited(edit_, n))
+  }
+
+  if edits[3] is :delete { after.push(end) }
+  accepted = log_of(before.map(line => line[..]))
+  whole = file(after.map(line => line[..]))
+  expect judge(accepted, logbook.parse(whole), :done) is not :hold(_)
+  for size in 0..whole.size {
+    found = logbook.parse(whole.bytes[..size])
+    if judge(accepted, found, :done) is :hold(_) { continue }
+    expect found.contacts == logbook.parse(whole).contacts
+  }
+}
