@@ -14,11 +14,7 @@ pub data Tally { credits: Map<Slot, Entry>, regions: Set<Text> }
 pub fn Tally.score(self) -> Int { @credits.size * @regions.size }
 
 pub fn count(logs: Logs) -> Tally {
-  claim is_fair(result.credits, logs)
-  claim every region: Text {
-    result.regions.has(region)
-      == any _, credit in result.credits { credit.contact.region == region }
-  }
+  claim is_count_of(result, logs)
 
   credits = award_credits(logs)
   var regions = Set<Text>()
@@ -47,6 +43,15 @@ fn Entry.outranks(self, other: Entry) -> Bool {
   if @contact.time != other.contact.time { return @contact.time < other.contact.time }
   if @log != other.log { return @log < other.log }
   @position < other.position
+}
+
+// The credits are fair, and the regions are exactly those of the credited contacts.
+pub spec fn is_count_of(tally: Tally, logs: Logs) -> Bool {
+  is_fair(tally.credits, logs)
+    and (every _, credit in tally.credits { tally.regions.has(credit.contact.region) })
+    and every region in tally.regions {
+      any _, credit in tally.credits { credit.contact.region == region }
+    }
 }
 
 // Every credit is for a contact that's in the logs and isn't struck out. For every such contact,

@@ -1,0 +1,77 @@
+// The accepted logs, their tally, and what the club has lost and needs again.
+import ./contact { Slot }
+import ./logbook { Logbook }
+import ./rewrites { Hold, Writer, looks_unfinished, only_adds }
+import ./score { Entry, Logs, Tally }
+
+pub type Club {
+  pub readonly logs: Logs,
+  pub readonly tally: Tally,
+  pub readonly needed: Map<Slot, Entry>,  // with the last contact that had the credit
+  pub readonly needed_regions: Set<Text>,
+}
+  // The tally is never out of date.
+  claim score.is_count_of(@tally, @logs)
+
+  // Nobody is sent after a station or a region that still counts.
+  claim every slot, _ in @needed { not @tally.credits.has(slot) }
+  claim every region in @needed_regions { not @tally.regions.has(region) }
+
+pub type Outcome = unchanged | accepted | held(Hold)
+
+pub fn Club.new(take logs: Logs) -> Club {
+  tally = score.count(logs)
+  Club { logs, tally, needed: Map(), needed_regions: Set() }
+}
+
+// This is the only way that a log changes.
+pub fn Club.offer(edit self, name: Text, found: Logbook, writer: Writer) -> Outcome {
+  claim if result is :held(_) { identical(self, old self) } else { @logs.get(name) == found }
+  claim every other: Text { other == name or @logs.get(other) == (old @logs).get(other) }
+
+  // A file that's caught in mid-rewrite withdraws nothing.
+  claim if (old @logs).get(name) is some(was) and looks_unfinished(was, found, writer) {
+    @logs.get(name) is some(now) and only_adds(was, now)
+  }
+
+  // Whatever has ever counted still counts, or is listed as needed again. Nothing else is listed.
+  claim every slot: Slot {
+    @has_known(slot) == ((old self).has_known(slot) or @tally.credits.has(slot))
+  }
+
+  claim every region: Text {
+    @has_known_region(region) == ((old self).has_known_region(region) or @tally.regions.has(region))
+  }
+
+  if @logs.get(name) is some(accepted) {
+    if accepted == found { return :unchanged }
+    if rewrites.judge(accepted, found, writer) is :hold(why) { return :held(why) }
+  }
+
+  @logs[name] = found
+  before = replace(edit @tally, score.count(@logs))
+
+  @needed.retain((slot, _) => not @tally.credits.has(slot))
+  for slot, credit in before.credits {
+    if not @tally.credits.has(slot) { @needed[slot] = credit }
+  }
+
+  @needed_regions = @needed_regions.union(before.regions).difference(@tally.regions)
+  :accepted
+}
+
+spec fn Club.has_known(self, slot: Slot) -> Bool { @tally.credits.has(slot) or @needed.has(slot) }
+
+spec fn Club.has_known_region(self, region: Text) -> Bool {
+  @tally.regions.has(region) or @needed_regions.has(region)
+}
+
+// Striking out a contact costs the club nothing that another contact could be credited for.
+pub proof fn nothing_worked_is_needed(club: Club) {
+  claim every _, log in club.logs {
+    every contact in log.contacts {
+      contact.is_struck
+        or club.tally.credits.has(contact.slot) and not club.needed.has(contact.slot)
+    }
+  }
+}

@@ -1,0 +1,52 @@
+import ./logbook
+import ./samples { Few, Sample, file_of_samples, log_of, model_score }
+
+const end = "END-OF-LOG:"
+
+fn Club.give(edit self, name: Str, lines: [Str]) -> Outcome { @offer(name, log_of(lines), :done) }
+fn Club.needs(self) -> List<Text> { @needed.map((slot, _) => slot.describe()).sorted() }
+
+test "credit passes down the line, and then the station is needed again until it's worked" {
+  var club = Club.new(Map())
+  _ = club.give("ann", ["1200 20 K1A MA"])
+  _ = club.give("bob", ["1201 20 K1A ME"])
+
+  expect club.give("ann", ["X 1200 20 K1A MA"]) == :accepted
+  expect club.tally.credits.values().map(credit => credit.log) == ["bob"]
+  expect club.needs().is_empty() and club.needed_regions.keys() == ["MA"]
+
+  expect club.give("bob", [end]) == :accepted
+  expect club.needs() == ["K1A on 20m"] and club.tally.score() == 0
+
+  expect club.give("cy", ["1300 20 K1A MA"]) == :accepted
+  expect club.needs().is_empty() and club.needed_regions.keys() == ["ME"]
+}
+
+test "a held version changes nothing, and neither does the same one again" {
+  var club = Club.new(Map())
+  _ = club.give("ann", ["1200 20 K1A MA"])
+  expect club.give("ann", []) == :held(:cut_short)
+  expect club.give("ann", ["1200 20 K1A MA"]) == :unchanged
+  expect club.tally.score() == 1
+}
+
+test "after any finished rewrites, the score and the needs match a plain model" (
+  steps: List<(Few, List<Sample>)>,
+) {
+  var club = Club.new(Map())
+  var logs: List<List<Sample>> = [[], [], []]
+  var ever_worked = Set<Text>()
+  for (operator, samples) in steps {
+    logs[operator] = samples
+    _ = club.offer("op{operator}", logbook.parse(file_of_samples(samples) + end), :done)
+
+    worked = Set.of(
+      logs
+        .flat_map(log => log.filter(sample => not sample.is_struck))
+        .map(sample => "K{sample.station}A on {if sample.is_on_40 { 40 } else { 20 }}m")
+    )
+    ever_worked.add_all(worked)
+    expect club.tally.score() == model_score(logs)
+    expect club.needs() == ever_worked.difference(worked).keys().sorted()
+  }
+}
