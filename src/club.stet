@@ -1,6 +1,7 @@
 // The accepted logs, their tally, and what the club has lost and needs again.
 import ./contact { Slot }
 import ./logbook { Logbook }
+import ./report { Report }
 import ./rewrites { Hold, Writer, looks_unfinished, only_adds }
 import ./score { Entry, Logs, Tally }
 
@@ -17,7 +18,7 @@ pub type Club {
   claim every slot, _ in @needed { not @tally.credits.has(slot) }
   claim every region in @needed_regions { not @tally.regions.has(region) }
 
-pub type Outcome = unchanged | accepted | held(Hold)
+pub type Outcome = unchanged | accepted(Report) | held(Hold)
 
 pub fn Club.new(take logs: Logs) -> Club {
   tally = score.count(logs)
@@ -48,6 +49,7 @@ pub fn Club.offer(edit self, name: Text, found: Logbook, writer: Writer) -> Outc
     if rewrites.judge(accepted, found, writer) is :hold(why) { return :held(why) }
   }
 
+  previous = copy @logs.get(name)
   @logs[name] = found
   before = replace(edit @tally, score.count(@logs))
 
@@ -57,7 +59,7 @@ pub fn Club.offer(edit self, name: Text, found: Logbook, writer: Writer) -> Outc
   }
 
   @needed_regions = @needed_regions.union(before.regions).difference(@tally.regions)
-  :accepted
+  :accepted(Report.new(name, previous, found, before, @tally))
 }
 
 spec fn Club.has_known(self, slot: Slot) -> Bool { @tally.credits.has(slot) or @needed.has(slot) }

@@ -11,14 +11,14 @@ test "credit passes down the line, and then the station is needed again until it
   _ = club.give("ann", ["1200 20 K1A MA"])
   _ = club.give("bob", ["1201 20 K1A ME"])
 
-  expect club.give("ann", ["X 1200 20 K1A MA"]) == :accepted
+  expect club.give("ann", ["X 1200 20 K1A MA"]) is :accepted(_)
   expect club.tally.credits.values().map(credit => credit.log) == ["bob"]
   expect club.needs().is_empty() and club.needed_regions.keys() == ["MA"]
 
-  expect club.give("bob", [end]) == :accepted
+  expect club.give("bob", [end]) is :accepted(_)
   expect club.needs() == ["K1A on 20m"] and club.tally.score() == 0
 
-  expect club.give("cy", ["1300 20 K1A MA"]) == :accepted
+  expect club.give("cy", ["1300 20 K1A MA"]) is :accepted(_)
   expect club.needs().is_empty() and club.needed_regions.keys() == ["ME"]
 }
 

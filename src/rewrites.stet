@@ -74,7 +74,7 @@ pub spec fn looks_unfinished(accepted: Logbook, found: Logbook, writer: Writer) 
     or is_shorter and only_adds(found, accepted) and found.final_end_marks == 0
 }
 
-fn starts_with(log: Logbook, start: Logbook) -> Bool {
+pub fn starts_with(log: Logbook, start: Logbook) -> Bool {
   start.contacts.size <= log.contacts.size and log.contacts[..start.contacts.size] == start.contacts
 }
 

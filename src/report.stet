@@ -1,0 +1,119 @@
+// What one accepted version of a log did to the club's score, in words for the operators.
+import printf
+import ./changes { Change }
+import ./contact { Contact, Slot }
+import ./logbook { Logbook }
+import ./rewrites
+import ./score { Entry, Tally }
+
+pub type Effect =
+  | duplicate(holder: Entry)
+  | credit_passed(from: Entry, to: Entry)
+  | needed_again(Slot)
+  | new_region(Text)
+  | region_needed_again(Text)
+
+// A log's first version isn't listed contact by contact, since it may have thousands.
+pub type Kind = first(contacts: Int) | appended | edited
+
+pub data Report {
+  log: Text,
+  kind: Kind,
+  changes: List<Change>,
+  effects: List<Effect>,
+  old_score: Int,
+  new_score: Int,
+}
+
+pub fn Report.new(log: Str, was: Logbook?, now: Logbook, before: Tally, after: Tally) -> Report {
+  var kind = Kind.first(now.contacts.size), edits = List<Change>()
+  if was is some(earlier) {
+    kind = if rewrites.starts_with(now, earlier) { :appended } else { :edited }
+    edits = changes.between(earlier.contacts, now.contacts)
+  }
+
+  effects = duplicates(log, edits, after)
+    + credit_effects(log, edits, before, after)
+    + region_effects(before, after)
+  Report { log, kind, changes: edits, effects, old_score: before.score(), new_score: after.score() }
+}
+
+fn duplicates(log: Str, edits: [Change], after: Tally) -> List<Effect> {
+  var effects = List<Effect>()
+  for change in edits {
+    contact = match change {
+      :added(fresh) | :corrected(_, fresh) => fresh
+      :removed(_) => continue
+    }
+
+    if contact.is_struck { continue }
+    holder = after.credits[contact.slot]
+    if holder.log != log or holder.contact != contact { effects.push(:duplicate(holder)) }
+  }
+
+  effects
+}
+
+fn credit_effects(log: Str, edits: [Change], before: Tally, after: Tally) -> List<Effect> {
+  var corrections = Set<(Contact, Contact)>()
+  for change in edits {
+    if change is :corrected(from, to) { corrections.add((from, to)) }
+  }
+
+  var effects = List<Effect>()
+  for slot, from in before.credits {
+    to = after.credits.get(slot) else {
+      effects.push(:needed_again(slot))
+      continue
+    }
+
+    // A contact that has only moved to another line, or been corrected, keeps its credit.
+    is_kept = from.log == to.log
+      and (from.contact == to.contact
+        or to.log == log and corrections.has((from.contact, to.contact)))
+    if not is_kept { effects.push(:credit_passed(from, to)) }
+  }
+
+  effects
+}
+
+fn region_effects(before: Tally, after: Tally) -> List<Effect> {
+  gained = after.regions.difference(before.regions).keys().sorted()
+  lost = before.regions.difference(after.regions).keys().sorted()
+  gained.map(region => Effect.new_region(region))
+    + lost.map(region => Effect.region_needed_again(region))
+}
+
+// A heading, and then a line for each change and each effect.
+pub fn Report.to_text(self) -> Text {
+  what = match @kind {
+    :first(contacts) => "new log with {contacts.with_noun("contact")}"
+    :appended => "appended"
+    :edited => "edited"
+  }
+
+  gain = @new_score - @old_score
+  sign = if gain >= 0 { "+" } else { "" }
+  var text = "{@log}: {what}, score {@old_score} -> {@new_score} ({sign}{gain})"
+  text = printf.replace_control_chars(text) + "\n"
+  for line in @changes.map(change => change.describe())
+      + @effects.map(effect => effect.describe()) {
+    text.add("  {printf.replace_control_chars(line)}\n")
+  }
+
+  text
+}
+
+fn Effect.describe(self) -> Text {
+  match self {
+    :duplicate(holder) =>
+      "duplicate: {holder.contact.slot.describe()} is credited to {place(holder)}"
+    :credit_passed(from, to) =>
+      "credit for {to.contact.slot.describe()} passes from {place(from)} to {place(to)}"
+    :needed_again(slot) => "NEEDED AGAIN: {slot.describe()}"
+    :new_region(region) => "new region {region}"
+    :region_needed_again(region) => "NEEDED AGAIN: region {region}"
+  }
+}
+
+fn place(entry: Entry) -> Text { "{entry.log} ({entry.contact.logged_time()})" }

@@ -1,0 +1,52 @@
+import ./samples { log_of }
+
+// What's printed when Ann's log changes, and Bob's doesn't.
+fn printed(was: [Str], now: [Str]) -> List<Text> {
+  report = Report.new("ann", log_of(was), log_of(now), tally_with(was), tally_with(now))
+  report.to_text().replace("2027-01-09 ", "").lines().map(line => copy line)
+}
+
+fn tally_with(ann: [Str]) -> Tally {
+  score.count(Map.of_pairs([("ann", log_of(ann)), ("bob", log_of(["1201 20 K1A ME"]))]))
+}
+
+test "an append says what's new and what's a duplicate" {
+  expect printed([], ["1202 20 K1A ME", "1203 20 K2A NY"]) == [
+    "ann: appended, score 1 -> 4 (+3)",
+    "  added K1A on 20m (ME, 1202)",
+    "  added K2A on 20m (NY, 1203)",
+    "  duplicate: K1A on 20m is credited to bob (1201)",
+    "  new region NY",
+  ]
+}
+
+test "a strike passes the credit on, and the region goes with it" {
+  expect printed(["1200 20 K1A MA"], ["X 1200 20 K1A MA"]) == [
+    "ann: edited, score 1 -> 1 (+0)",
+    "  struck out K1A on 20m (MA, 1200)",
+    "  credit for K1A on 20m passes from ann (1200) to bob (1201)",
+    "  new region ME",
+    "  NEEDED AGAIN: region MA",
+  ]
+}
+
+test "a corrected call leaves the miscopied one needed" {
+  expect printed(["1202 20 K2A ME"], ["1202 20 K1A ME"]) == [
+    "ann: edited, score 2 -> 1 (-1)",
+    "  corrected K2A on 20m (ME, 1202) to K1A on 20m (ME, 1202)",
+    "  duplicate: K1A on 20m is credited to bob (1201)",
+    "  NEEDED AGAIN: K2A on 20m",
+  ]
+}
+
+test "a contact that's only moved or retimed keeps its credit" {
+  expect printed(
+    ["1202 20 K1A ME", "1203 20 K2A ME", "1204 20 K3A ME"],
+    ["1203 20 K2A ME", "1205 20 K3A ME"],
+  )
+    == [
+      "ann: edited, score 3 -> 3 (+0)",
+      "  removed K1A on 20m (ME, 1202)",
+      "  corrected K3A on 20m (ME, 1204) to K3A on 20m (ME, 1205)",
+    ]
+}
