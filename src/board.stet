@@ -1,9 +1,11 @@
 // What the operators see: the score, and how each log contributes to it.
+import json { Json }
 import printf
 import unicode
-import ./contact { Band }
+import ./club { Club }
+import ./contact { Band, Contact, Slot }
 import ./logbook { Logbook }
-import ./score { Logs, Tally }
+import ./score { Entry, Logs, Tally }
 
 pub data Board {
   score: Int,
@@ -11,25 +13,40 @@ pub data Board {
   regions: List<Text>,
   bands: List<BandRow>,
   logs: List<LogRow>,
+  needed_again: List<Need>,
+  regions_needed_again: List<Text>,
   warnings: List<Warning>,
 }
 
+pub Board is Json
+
 pub data BandRow { band: Text, contacts: Int }
 pub data LogRow { log: Text, credited: Int, duplicates: Int, struck: Int }
+pub data Need { call: Text, band: Text, region: Text, was_in: Text }
 pub data Warning { log: Text, message: Text }
 
-pub fn Board.new(logs: Logs, tally: Tally) -> Board {
-  claim result.score == tally.credits.size * tally.regions.size
+pub fn Board.new(club: Club, file_warnings: [Warning]) -> Board {
+  claim result.score == club.tally.credits.size * club.tally.regions.size
 
+  logs = club.logs
+  tally = club.tally
   names = logs.keys().sorted()
+  warnings = names.flat_map(name => line_warnings(name, logs[name])) + file_warnings
   Board {
     score: tally.score(),
     contacts: tally.credits.size,
     regions: tally.regions.keys().sorted(),
     bands: band_rows(tally),
     logs: log_rows(names, logs, tally),
-    warnings: names.flat_map(name => line_warnings(name, logs[name])),
+    needed_again: by_call(club.needed).map(lost => need(lost)),
+    regions_needed_again: club.needed_regions.keys().sorted(),
+    warnings: warnings.sorted_by(warning => warning.log[..]),
   }
+}
+
+fn need(lost: Entry) -> Need {
+  slot = lost.contact.slot
+  Need { call: slot.call, band: slot.band.label, region: lost.contact.region, was_in: lost.log }
 }
 
 fn band_rows(tally: Tally) -> List<BandRow> {
@@ -59,9 +76,13 @@ fn line_warnings(name: Str, log: Logbook) -> List<Warning> {
 }
 
 // A file's name is its operator's choice, so it mustn't be able to add lines or move the cursor.
-pub fn printable(name: Str) -> Text { printf.replace_control_chars(name) }
+fn printable(name: Str) -> Text { printf.replace_control_chars(name) }
 
 pub fn Warning.describe(self) -> Text { "{printable(@log)}: {@message}" }
+
+fn Need.describe(self) -> Text {
+  "{@call} on {@band} ({@region}), was in {printable(@was_in)}"
+}
 
 pub fn Board.to_text(self) -> Text {
   factors =
@@ -73,6 +94,9 @@ pub fn Board.to_text(self) -> Text {
   }
 
   if not @logs.is_empty() { text.add("\n{log_table(@logs)}") }
+  needs = @needed_again.map(need => need.describe())
+    + @regions_needed_again.map(region => "region {region}")
+  text.add(section("Needed again", needs))
   text.add(section("Warnings", @warnings.map(warning => warning.describe())))
   text
 }
@@ -80,7 +104,7 @@ pub fn Board.to_text(self) -> Text {
 fn log_table(rows: [LogRow]) -> Text {
   var cells: List<List<Text>> = [["Log", "Credited", "Duplicates", "Struck"]]
   for row in rows {
-    cells.push([printable(row.log), "{row.credited}", "{row.duplicates}", "{row.struck}"])
+    cells.push([row.log, "{row.credited}", "{row.duplicates}", "{row.struck}"])
   }
 
   unicode.format_table(cells, [:left, :right, :right, :right])
@@ -89,4 +113,19 @@ fn log_table(rows: [LogRow]) -> Text {
 fn section(title: Str, lines: [Text]) -> Text {
   if lines.is_empty() { return "" }
   "\n{title}:\n{lines.map(line => "  {line}\n").join("")}"
+}
+
+// Who has the credit for each station and band, for an operator to check before calling.
+pub fn worked_list(club: Club) -> Text {
+  var rows: List<List<Text>> = [["Call", "Band", "Region", "Time", "Log"]]
+  for credit in by_call(club.tally.credits) {
+    Contact { slot, region, .. } = credit.contact
+    rows.push([slot.call, slot.band.label, region, credit.contact.logged_time(), credit.log])
+  }
+
+  unicode.format_table(rows, [])
+}
+
+fn by_call(entries: Map<Slot, Entry>) -> List<Entry> {
+  entries.values().sorted_by(entry => (entry.contact.slot.call[..], Int(entry.contact.slot.band)))
 }

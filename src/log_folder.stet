@@ -21,3 +21,9 @@ pub fn LogFolder.names(self) -> List<Text> {
 }
 
 pub fn LogFolder.read(self, name: Str) -> List<u8> { @folder.read(name) }
+
+// Linux answers this by whether it grants a lease. It can't for another user's file or on a network
+// disk, and then the result is none.
+pub fn LogFolder.has_writer(self, name: Str) -> Bool? {
+  @folder.is_open_for_writing(name) catch _ { true }  // A failure mustn't let a rewrite through.
+}

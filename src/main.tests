@@ -1,5 +1,8 @@
 // These tests run the real main on a simulated machine.
-import server/scenarios { CommandResult, run_command, write_file }
+import json
+import server/scenarios {
+  CommandResult, HostProcess, read_file, remove_file, run_command, start_command, wait, write_file,
+}
 import ./samples { file }
 
 // The machine starts with a folder of two logs, which share K1A on 20m.
@@ -48,5 +51,79 @@ test "count fails if it can't read everything, and so does a wrong command line"
     write_file("logs/folder.log/file", "")
     expect run_command("count logs").exit_code == 1
     expect run_command("count").exit_code == 2
+  })
+}
+
+fn start_watching(options: Str = "") -> HostProcess {
+  process = start_command("watch logs out {options}".trim())
+  wait(100ms)
+  process
+}
+
+fn board() -> Text { read_file("out/score.txt") else "" }
+fn score() -> Int? { try board().words().get(1)?.to_int() }
+
+test "a strike is published, with the credit that it passes on and what's needed again"
+    with scenarios {
+  with_logs(() => {
+    process = start_watching()
+    expect board() == run_command("count logs").stdout
+
+    write_file("logs/ann.log", file(["X 1200 20 K1A MA", "1204 40 K3A PA"]))
+    wait(10s)
+    expect score() == 6
+    expect board().ends_with("Needed again:\n  K2A on 20m (NY), was in ann.log\n  region NY\n")
+    expect read_file("out/worked.txt") == """
+      Call  Band  Region  Time             Log
+      K1A   40m   MA      2027-01-09 1203  bob.log
+      K1A   20m   MA      2027-01-09 1201  bob.log
+      K3A   40m   PA      2027-01-09 1204  ann.log
+
+      """
+    published = json.parse(read_file("out/score.json") else "")
+    expect published.at("score").int() == 6
+    expect published.at("needed_again").item(0).at("call").text() == "K2A"
+    expect process.stdout().replace("2027-01-09 ", "") == """
+      ann.log: new log with 3 contacts, score 0 -> 9 (+9)
+        new region MA
+        new region NY
+        new region PA
+      bob.log: new log with 2 contacts, score 9 -> 12 (+3)
+      ann.log: edited, score 12 -> 6 (-6)
+        struck out K1A on 20m (MA, 1200)
+        removed K2A on 20m (NY, 1202)
+        credit for K1A on 20m passes from ann.log (1200) to bob.log (1201)
+        NEEDED AGAIN: K2A on 20m
+        NEEDED AGAIN: region NY
+
+      """
+  })
+}
+
+test "a log that's emptied, cut short or removed keeps its contacts, with one warning"
+    with scenarios {
+  with_logs(() => {
+    process = start_watching()
+    whole = read_file("logs/ann.log") else ""
+    if each(none, 0, 70, whole.size / 3) is some(size) {
+      write_file("logs/ann.log", whole.bytes[..size])
+    } else {
+      remove_file("logs/ann.log")
+    }
+
+    wait(5m)
+    expect score() == 12 and board().contains("Warnings:\n  ann.log: ")
+    expect process.stdout().count("warning: ann.log") == 1
+
+    write_file("logs/ann.log", whole)
+    wait(10s)
+    expect board() == run_command("count logs").stdout
+  })
+}
+
+test "watch doesn't start without its logs, or with no time to settle" with scenarios {
+  with_logs(() => {
+    expect run_command("watch nowhere out").exit_code == 1
+    expect run_command("watch logs out --settle 0s").exit_code == 2
   })
 }

@@ -84,6 +84,11 @@ fn region_effects(before: Tally, after: Tally) -> List<Effect> {
     + lost.map(region => Effect.region_needed_again(region))
 }
 
+// A change to a header, or half a line, is accepted but isn't worth printing.
+pub fn Report.is_news(self) -> Bool {
+  @kind is :first(_) or not @changes.is_empty() or not @effects.is_empty()
+}
+
 // A heading, and then a line for each change and each effect.
 pub fn Report.to_text(self) -> Text {
   what = match @kind {

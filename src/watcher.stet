@@ -1,0 +1,99 @@
+// The loop that looks at the logs, and publishes what has changed.
+import io
+import tasks
+import ./board { Board, Warning }
+import ./club { Club }
+import ./follower { Follower, SettlingTime }
+import ./log_folder { LogFolder }
+import ./out_folder { OutFolder }
+
+pub data Timing { settle: SettlingTime, poll: Duration }
+
+type Watcher {
+  logs: Path,
+  out: OutFolder,
+  follower: Follower,
+  published: Board? = none,
+  published_warnings: List<Warning> = [],
+  is_stale: Bool = true,  // the club has changed since it was published
+  news: Text = "",        // what to print once it has been
+  complaint: Text? = none,
+}
+
+// Only returns if it can't start, or is canceled.
+pub fn watch(logs: Path, out: Path, timing: Timing) {
+  _ = LogFolder.open(logs).names()
+  follower = Follower.new(Club.new(Map()), timing.settle)
+  var watcher = Watcher { logs, out: OutFolder.open(out), follower }
+  var next_poll = Clock.monotonic()
+  while not tasks.is_canceled() {
+    now = Clock.monotonic()
+    is_poll = now >= next_poll
+    if is_poll { next_poll = now + timing.poll }
+    watcher.round(if is_poll { none } else { watcher.follower.due(now) })
+
+    wake_at = min(next_poll, watcher.follower.next_look() else next_poll)
+    _ = tasks.sleep(wake_at - Clock.monotonic())
+  }
+}
+
+// Looks at these logs, or at all of them, and publishes the result. Whatever fails is tried again
+// at the next poll, since a full disk or a lost mount shouldn't end the contest.
+fn Watcher.round(edit self, names: List<Text>?) {
+  var complaint: Text? = none
+  @look(names) catch e {
+    complaint = "can't read the logs: {e}"
+    for name in @follower.names() {
+      _ = @follower.see(
+        name,
+        :unreadable(kept("its folder can't be read")),
+        true,
+        Clock.monotonic(),
+      )
+    }
+  }
+
+  @publish() catch e { complaint = "can't publish: {e}" }
+  if complaint != @complaint {
+    io.print_error("clubscore: {complaint else "working again"}")
+    @complaint = complaint
+  }
+}
+
+// The folder is opened anew each time, in case it has been replaced.
+fn Watcher.look(edit self, only: List<Text>?) {
+  folder = LogFolder.open(@logs)
+  names = only else folder.names() + @follower.names()
+  for name in Set.of(names).keys().sorted() { @look_at(folder, name) }
+}
+
+fn Watcher.look_at(edit self, folder: LogFolder, name: Text) {
+  // Asking can hold up the log's own program for an instant, so we only ask when it matters.
+  may_be_open = not @follower.is_holding(name) or folder.has_writer(name) == true
+  sight = follower.Sight.contents(folder.read(name)) catch e {
+    if e.reason is :missing and not @follower.club.logs.has(name) { return @follower.forget(name) }
+    follower.Sight.unreadable(kept("it can't be read ({e.reason})"))
+  }
+
+  report = @follower.see(name, sight, may_be_open, Clock.monotonic()) else return
+  @is_stale = true
+  if report.is_news() { @news.add(report.to_text()) }
+}
+
+fn kept(problem: Str) -> Text { "{problem}, so any contacts that were accepted still stand" }
+
+fn Watcher.publish(edit self) {
+  warnings = @follower.warnings()
+  if not @is_stale and warnings == @published_warnings { return }
+
+  shown = Board.new(@follower.club, warnings)
+  @out.publish(shown, board.worked_list(@follower.club))
+
+  known = Set.of(@published?.warnings else [])
+  for warning in shown.warnings {
+    if not known.has(warning) { @news.add("warning: {warning.describe()}\n") }
+  }
+
+  (@published, @published_warnings, @is_stale) = (shown, warnings, false)
+  io.write_stdout(replace(edit @news, ""))
+}
