@@ -1,4 +1,5 @@
 // The accepted logs, their tally, and what the club has lost and needs again.
+import bytes { Bytes }
 import ./contact { Slot }
 import ./logbook { Logbook }
 import ./report { Report }
@@ -23,6 +24,23 @@ pub type Outcome = unchanged | accepted(Report) | held(Hold)
 pub fn Club.new(take logs: Logs) -> Club {
   tally = score.count(logs)
   Club { logs, tally, needed: Map(), needed_regions: Set() }
+}
+
+// The tally isn't saved, since it's counted again from the logs.
+pub data Saved { logs: Logs, needed: Map<Slot, Entry>, needed_regions: Set<Text> }
+pub Saved is Bytes { is_saved = true }
+
+pub fn Club.to_saved(self) -> Saved {
+  Saved { logs: @logs, needed: @needed, needed_regions: @needed_regions }
+}
+
+// Returns none if the needs contradict the logs, as they never do in what we saved.
+pub fn Club.restore(take saved: Saved) -> Club? {
+  Saved { logs, needed, needed_regions } = take saved
+  tally = score.count(logs)
+  if needed.any((slot, _) => tally.credits.has(slot)) { return none }
+  if needed_regions.any(region => tally.regions.has(region)) { return none }
+  Club { logs, tally, needed, needed_regions }
 }
 
 // This is the only way that a log changes.

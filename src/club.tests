@@ -46,6 +46,7 @@ test "after any finished rewrites, the score and the needs match a plain model" 
         .map(sample => "K{sample.station}A on {if sample.is_on_40 { 40 } else { 20 }}m")
     )
     ever_worked.add_all(worked)
+    club = Club.restore(club.to_saved()) else panic("it can be restored")
     expect club.tally.score() == model_score(logs)
     expect club.needs() == ever_worked.difference(worked).keys().sorted()
   }

@@ -1,7 +1,8 @@
 // These tests run the real main on a simulated machine.
 import json
 import server/scenarios {
-  CommandResult, HostProcess, read_file, remove_file, run_command, start_command, wait, write_file,
+  CommandResult, HostProcess, power_loss, set_disk_fault, read_file, remove_file, run_command,
+  start_command, wait, write_file,
 }
 import ./samples { file }
 
@@ -125,5 +126,68 @@ test "watch doesn't start without its logs, or with no time to settle" with scen
   with_logs(() => {
     expect run_command("watch nowhere out").exit_code == 1
     expect run_command("watch logs out --settle 0s").exit_code == 2
+  })
+}
+
+test "a restart in the middle of a rewrite keeps the contacts, and what's needed" with scenarios {
+  with_logs(() => {
+    _ = start_watching()
+    write_file("logs/ann.log", file(["1200 20 K1A MA", "1204 40 K3A PA"]))
+    wait(10s)
+    power_loss()
+
+    write_file("logs/ann.log", "")
+    remove_file("logs/bob.log")
+    process = start_watching()
+    wait(1m)
+    expect score() == 6 and board().contains("K2A on 20m (NY), was in ann.log")
+    expect process.stdout().lines().map(line => line.first_bytes(16))
+      == ["warning: ann.log", "warning: bob.log"]
+  })
+}
+
+test "whatever fails, a published contact survives a restart in mid-rewrite" with scenarios {
+  with_logs(() => {
+    first = start_watching("--poll 1s")
+    write_file("logs/bob.log", file(["1201 20 K1A MA", "1203 40 K1A MA", "1205 20 K4A GA"]))
+    simulate(() => wait(1500ms))
+    first.signal(:kill)
+    _ = first.wait_for_exit(1m)
+    published = score()
+
+    write_file("logs/bob.log", "")
+    _ = start_watching()
+    wait(10s)
+    expect board().contains("bob.log: its latest version is held")
+    expect score() == 20 or score() == 12 and published == 12
+  })
+}
+
+test "the board catches up once a full disk has room" with scenarios {
+  with_logs(() => {
+    process = start_watching()
+    write_file("logs/cy.log", file(["1205 20 K4A GA"]))
+    set_disk_fault(:full)
+    wait(1m)
+    expect score() == 12 and not process.stdout().contains("cy.log")
+    set_disk_fault(:ok)
+    wait(10s)
+    expect score() == 20 and process.stdout().count("cy.log: new log") == 1
+    expect process.stderr().lines().size == 2 and process.stderr().ends_with("working again\n")
+  })
+}
+
+test "a second watcher is refused, and so is a damaged state, which is left alone" with scenarios {
+  with_logs(() => {
+    first = start_watching()
+    in_use = "clubscore: another clubscore is publishing in that folder\n"
+    expect run_command("watch logs out") == CommandResult { exit_code: 1, stderr: in_use }
+
+    first.signal(:term)
+    _ = first.wait_for_exit(1s)
+    write_file("out/accepted.state", "junk")
+    refused = run_command("watch logs out")
+    expect refused.exit_code == 1 and refused.stderr.contains("accepted.state is damaged")
+    expect read_file("out/accepted.state") == "junk"
   })
 }

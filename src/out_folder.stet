@@ -1,17 +1,42 @@
-// The folder that the watcher publishes in. Each file is replaced whole, so no reader sees a part.
+// The folder that the watcher publishes in, and keeps the accepted logs in. Each file is replaced
+// whole, so no reader sees a part.
+import bytes
 import io
 import json
 import ./board { Board }
+import ./club { Club }
 
-pub type OutFolder { path: Path }
+pub type OutFolder { path: Path, lock: io.Lock }
 
-pub fn OutFolder.open(path: Path) -> OutFolder {
-  io.make_folders(path)
-  OutFolder { path }
+pub table Refusal | message: LogLine {
+  in_use          | "another clubscore is publishing in that folder"
+  damaged         | "accepted.state is damaged. Remove it to start again from the logs as they are now"
 }
 
-pub fn OutFolder.publish(self, board: Board, worked: Str) {
-  io.save("{@path}/worked.txt", worked)
-  io.save("{@path}/score.json", json.pretty(json.encode(board)) + "\n")
-  io.save("{@path}/score.txt", board.to_text())
+pub Refusal is Shown {
+  fn text(self) -> LogLine { @message }
+}
+
+// The system releases the lock however this process ends, so it's never left stale.
+pub fn OutFolder.open(path: Path) -> OutFolder {
+  io.make_folders(path)
+  lock = io.lock("{path}/", 0s) catch io.Error { reason: :busy, .. } { fail Refusal.in_use }
+  OutFolder { path, lock }
+}
+
+fn OutFolder.state_file(self) -> Path { "{@path}/accepted.state" }
+
+// Without this, a restart in the middle of a rewrite would take half a log for the whole of it.
+pub fn OutFolder.load(self) -> Club {
+  state = io.read(@state_file()) catch io.Error { reason: :missing, .. } { return Club.new(Map()) }
+  saved = bytes.try_decode<club.Saved>(state) else fail Refusal.damaged
+  Club.restore(saved) else fail Refusal.damaged
+}
+
+// The logs are saved first, so that no crash can lose a contact that has been on the board.
+pub fn OutFolder.publish(self, accepted: Club, shown: Board) {
+  io.save(@state_file(), bytes.encode(accepted.to_saved()))
+  io.save("{@path}/worked.txt", board.worked_list(accepted))
+  io.save("{@path}/score.json", json.pretty(json.encode(shown)) + "\n")
+  io.save("{@path}/score.txt", shown.to_text())
 }

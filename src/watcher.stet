@@ -15,7 +15,7 @@ type Watcher {
   follower: Follower,
   published: Board? = none,
   published_warnings: List<Warning> = [],
-  is_stale: Bool = true,  // the club has changed since it was published
+  is_stale: Bool = true,  // what's published may be out of date
   news: Text = "",        // what to print once it has been
   complaint: Text? = none,
 }
@@ -23,8 +23,9 @@ type Watcher {
 // Only returns if it can't start, or is canceled.
 pub fn watch(logs: Path, out: Path, timing: Timing) {
   _ = LogFolder.open(logs).names()
-  follower = Follower.new(Club.new(Map()), timing.settle)
-  var watcher = Watcher { logs, out: OutFolder.open(out), follower }
+  out_folder = OutFolder.open(out)
+  follower = Follower.new(out_folder.load(), timing.settle)
+  var watcher = Watcher { logs, out: out_folder, follower }
   var next_poll = Clock.monotonic()
   while not tasks.is_canceled() {
     now = Clock.monotonic()
@@ -84,10 +85,11 @@ fn kept(problem: Str) -> Text { "{problem}, so any contacts that were accepted s
 
 fn Watcher.publish(edit self) {
   warnings = @follower.warnings()
-  if not @is_stale and warnings == @published_warnings { return }
+  if warnings != @published_warnings { @is_stale = true }
+  if not @is_stale { return }
 
   shown = Board.new(@follower.club, warnings)
-  @out.publish(shown, board.worked_list(@follower.club))
+  @out.publish(@follower.club, shown)
 
   known = Set.of(@published?.warnings else [])
   for warning in shown.warnings {
