@@ -1,8 +1,8 @@
 // These tests run the real main on a simulated machine.
 import json
 import server/scenarios {
-  CommandResult, HostProcess, power_loss, set_disk_fault, read_file, remove_file, run_command,
-  start_command, wait, write_file,
+  CommandResult, HostProcess, main_host, power_loss, set_disk_fault, read_file, remove_file,
+  run_command, start_command, wait, write_file,
 }
 import ./samples { file }
 
@@ -189,5 +189,30 @@ test "a second watcher is refused, and so is a damaged state, which is left alon
     refused = run_command("watch logs out")
     expect refused.exit_code == 1 and refused.stderr.contains("accepted.state is damaged")
     expect read_file("out/accepted.state") == "junk"
+  })
+}
+
+test "an append is published at once, and an edit when it has settled, with no poll"
+    with scenarios {
+  with_logs(() => {
+    _ = start_watching("--poll 1h")
+    write_file("logs/cy.log", file(["1205 20 K4A GA"]))
+    wait(100ms)
+    expect score() == 20
+    write_file("logs/cy.log", file(["1205 20 K4A MA"]))
+    wait(900ms)
+    expect score() == 20
+    wait(200ms)
+    expect score() == 15
+  })
+}
+
+test "without inotify, polling finds the changes" with scenarios {
+  with_logs(() => {
+    main_host().edit_disk(disk => disk.max_watches = 0)
+    process = start_watching()
+    write_file("logs/cy.log", file(["1205 20 K4A GA"]))
+    wait(1m)
+    expect score() == 20 and process.stderr().count("only polling") == 1
   })
 }

@@ -3,14 +3,16 @@ import io
 import tasks
 import ./board { Board, Warning }
 import ./club { Club }
+import ./events { Changed, Events }
 import ./follower { Follower, SettlingTime }
 import ./log_folder { LogFolder }
 import ./out_folder { OutFolder }
 
 pub data Timing { settle: SettlingTime, poll: Duration }
 
-type Watcher {
+unique type Watcher {
   logs: Path,
+  events: Events,
   out: OutFolder,
   follower: Follower,
   published: Board? = none,
@@ -25,24 +27,32 @@ pub fn watch(logs: Path, out: Path, timing: Timing) {
   _ = LogFolder.open(logs).names()
   out_folder = OutFolder.open(out)
   follower = Follower.new(out_folder.load(), timing.settle)
-  var watcher = Watcher { logs, out: out_folder, follower }
-  var next_poll = Clock.monotonic()
+  var watcher = Watcher { logs, events: Events.new(logs), out: out_folder, follower }
   while not tasks.is_canceled() {
-    now = Clock.monotonic()
-    is_poll = now >= next_poll
-    if is_poll { next_poll = now + timing.poll }
-    watcher.round(if is_poll { none } else { watcher.follower.due(now) })
+    watcher.round(:all)
+    watcher.follow_events(until: Clock.monotonic() + timing.poll)
+  }
+}
 
-    wake_at = min(next_poll, watcher.follower.next_look() else next_poll)
-    _ = tasks.sleep(wake_at - Clock.monotonic())
+// Returns when it's time to look at every log, as it is now and then in any case: inotify doesn't
+// see what another machine writes to a shared disk.
+fn Watcher.follow_events(edit self, until: MonotonicTime) {
+  while not tasks.is_canceled() and Clock.monotonic() < until {
+    wake_at = min(until, @follower.next_look() else until)
+
+    // A wait of no time wouldn't collect the events that are ready.
+    :these(changed) = @events.wait(max(wake_at - Clock.monotonic(), 1ms)) else return
+    names = changed + @follower.due(Clock.monotonic())
+    if not names.is_empty() { @round(:these(names)) }
   }
 }
 
 // Looks at these logs, or at all of them, and publishes the result. Whatever fails is tried again
 // at the next poll, since a full disk or a lost mount shouldn't end the contest.
-fn Watcher.round(edit self, names: List<Text>?) {
+fn Watcher.round(edit self, changed: Changed) {
   var complaint: Text? = none
-  @look(names) catch e {
+  @events.keep_watching() catch e { complaint = "can't use inotify, so only polling: {e}" }
+  @look(changed) catch e {
     complaint = "can't read the logs: {e}"
     for name in @follower.names() {
       _ = @follower.see(
@@ -62,15 +72,20 @@ fn Watcher.round(edit self, names: List<Text>?) {
 }
 
 // The folder is opened anew each time, in case it has been replaced.
-fn Watcher.look(edit self, only: List<Text>?) {
+fn Watcher.look(edit self, changed: Changed) {
   folder = LogFolder.open(@logs)
-  names = only else folder.names() + @follower.names()
+  names = match changed {
+    :these(some_names) => copy some_names
+    :all => folder.names() + @follower.names()
+  }
+
   for name in Set.of(names).keys().sorted() { @look_at(folder, name) }
 }
 
 fn Watcher.look_at(edit self, folder: LogFolder, name: Text) {
   // Asking can hold up the log's own program for an instant, so we only ask when it matters.
-  may_be_open = not @follower.is_holding(name) or folder.has_writer(name) == true
+  may_be_open = not @follower.is_holding(name)
+    or (folder.has_writer(name) else @events.saw_unclosed_write(name))
   sight = follower.Sight.contents(folder.read(name)) catch e {
     if e.reason is :missing and not @follower.club.logs.has(name) { return @follower.forget(name) }
     follower.Sight.unreadable(kept("it can't be read ({e.reason})"))
