@@ -6,7 +6,7 @@ import json
 import ./board { Board }
 import ./club { Club }
 
-pub type OutFolder { path: Path, lock: io.Lock }
+pub type OutFolder { path: Path, lock: io.Lock, identity: io.Stat }
 
 pub table Refusal | message: LogLine {
   in_use          | "another clubscore is publishing in that folder"
@@ -21,7 +21,16 @@ pub Refusal is Shown {
 pub fn OutFolder.open(path: Path) -> OutFolder {
   io.make_folders(path)
   lock = io.lock("{path}/", 0s) catch io.Error { reason: :busy, .. } { fail Refusal.in_use }
-  OutFolder { path, lock }
+  identity = io.stat(path) else fail io.error(path, :missing)
+  OutFolder { path, lock, identity }
+}
+
+// If someone has removed or replaced the folder, this makes and locks the new one, and returns
+// true.
+pub fn OutFolder.reopen_if_lost(edit self) -> Bool {
+  if io.stat(@path) is some(now) and now.is_same_file(@identity) { return false }
+  self = OutFolder.open(@path)
+  true
 }
 
 fn OutFolder.state_file(self) -> Path { "{@path}/accepted.state" }

@@ -100,7 +100,7 @@ fn kept(problem: Str) -> Text { "{problem}, so any contacts that were accepted s
 
 fn Watcher.publish(edit self) {
   warnings = @follower.warnings()
-  if warnings != @published_warnings { @is_stale = true }
+  if @out.reopen_if_lost() or warnings != @published_warnings { @is_stale = true }
   if not @is_stale { return }
 
   shown = Board.new(@follower.club, warnings)

@@ -1,0 +1,137 @@
+#!/usr/bin/env python3
+# Runs the built watcher, $PROGRAM, against real writers. It starts in an empty folder.
+import json
+import os
+import shutil
+import subprocess
+import threading
+import time
+
+SETTLE = 0.1
+
+
+def qso(minute, call, region="MA", tag="QSO"):
+    clock = f"{minute // 60:02}{minute % 60:02}"
+    return f"{tag}: 14025 CW 2027-01-09 {clock} W1AW 599 CT {call} 599 {region}\n"
+
+
+def write(name, text, mode="w"):
+    with open(f"logs/{name}", mode) as file:
+        file.write(text)
+
+
+def board():
+    try:
+        with open("out/score.json") as file:
+            return json.load(file)
+    except FileNotFoundError:
+        return {"score": None, "contacts": None, "warnings": []}
+
+
+def wait_for(test):
+    deadline = time.monotonic() + 20
+    while not test(board()):
+        assert time.monotonic() < deadline, board()
+        time.sleep(0.01)
+
+
+def wait_for_contacts(count):
+    wait_for(lambda now: now["contacts"] == count and not now["warnings"])
+
+
+def wait_for_hold(words, count):
+    wait_for(lambda now: any(words in each["message"] for each in now["warnings"]))
+    assert board()["contacts"] == count, board()
+
+
+def start(poll="1h"):
+    command = [os.environ["PROGRAM"], "watch", "logs", "out", f"--settle={SETTLE}s", f"--poll={poll}"]
+    with open("printed", "a") as printed:
+        return subprocess.Popen(command, stdout=printed)
+
+
+def stop(watcher):
+    watcher.kill()
+    watcher.wait()
+
+
+def rewrite_over_and_over(number):
+    """Logs 30 contacts, and fixes a region after each, in a way that depends on the operator."""
+    name, lines = f"op{number}.log", []
+    for n in range(30):
+        lines.append(qso(n, f"N{number}X{n}", "ME"))
+        write(name, lines[-1], "a")
+        lines[-1] = qso(n, f"N{number}X{n}")
+        if number == 0:
+            write(".draft", "".join(lines))
+            os.rename("logs/.draft", f"logs/{name}")
+        elif number == 1:
+            os.remove(f"logs/{name}")
+            write(name, "".join(lines))
+        else:
+            write(name, "")
+            for index, line in enumerate(lines):
+                write(name, line, "a")
+                if n % 10 == 9 and index == n // 2:
+                    time.sleep(3 * SETTLE)
+        time.sleep(0.02 * number)
+
+
+a, b, c, d = (qso(n, f"K{n}A") for n in range(4))
+os.mkdir("logs")
+write("ann.log", a + b + c)
+watcher = start()
+try:
+    wait_for_contacts(3)
+
+    # A writer stalls while overwriting in place. The file looks whole, but has lost K1A.
+    inserted = qso(0, "K9A")
+    with open("logs/ann.log", "r+") as file:
+        file.write(a + inserted)
+        file.flush()
+        wait_for_hold("open for writing", 3)
+
+        # A new watcher has seen no events, so only the kernel can tell it about the writer.
+        stop(watcher)
+        os.remove("out/score.json")
+        watcher = start()
+        wait_for_hold("open for writing", 3)
+        file.write(b + c)
+    wait_for_contacts(4)
+
+    # A writer dies halfway.
+    write("ann.log", a + inserted)
+    wait_for_hold("cut short", 4)
+    write("ann.log", a + inserted + b + c)
+    wait_for_contacts(4)
+
+    # Several operators rewrite at once, and nothing is ever withdrawn.
+    operators = [threading.Thread(target=rewrite_over_and_over, args=(n,)) for n in range(4)]
+    for operator in operators:
+        operator.start()
+    for operator in operators:
+        operator.join()
+    wait_for(lambda now: now["score"] == 124 and not now["warnings"])
+    with open("printed") as printed:
+        assert not [line for line in printed if "removed" in line or " on 20m\n" in line]
+
+    # A program that never closes its log strikes out a contact, and carries on.
+    with open("logs/ann.log", "w") as file:
+        file.write(a + inserted + "X-" + b + c + d)
+        file.flush()
+        wait_for(lambda now: [need["call"] for need in now["needed_again"]] == ["K1A"])
+
+    # Both folders go missing, and the logs are brought back.
+    stop(watcher)
+    watcher = start(poll="200ms")
+    time.sleep(0.5)
+    shutil.copytree("logs", "backup")
+    shutil.rmtree("logs")
+    wait_for_hold("can't be read", 124)
+    os.rename("out", "old-out")
+    wait_for_hold("can't be read", 124)
+    os.rename("backup", "logs")
+    write("ann.log", b, "a")
+    wait_for_contacts(125)
+finally:
+    stop(watcher)
