@@ -216,3 +216,16 @@ test "without inotify, polling finds the changes" with scenarios {
     expect score() == 20 and process.stderr().count("only polling") == 1
   })
 }
+
+test "the board is still published when nobody reads what's printed" with scenarios {
+  with_logs(() => {
+    process = start_watching()
+    process.close_output()
+    for name in ["cy", "di"] {
+      write_file("logs/{name}.log", file(["1205 20 K4{name} MA"]))
+      wait(1s)
+    }
+
+    expect score() == 18 and process.stderr().count("can't print") == 1
+  })
+}

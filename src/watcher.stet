@@ -7,6 +7,7 @@ import ./events { Changed, Events }
 import ./follower { Follower, SettlingTime }
 import ./log_folder { LogFolder }
 import ./out_folder { OutFolder }
+import ./printer { Print }
 
 pub data Timing { settle: SettlingTime, poll: Duration }
 
@@ -28,43 +29,40 @@ pub fn watch(logs: Path, out: Path, timing: Timing) {
   out_folder = OutFolder.open(out)
   follower = Follower.new(out_folder.load(), timing.settle)
   var watcher = Watcher { logs, events: Events.new(logs), out: out_folder, follower }
-  while not tasks.is_canceled() {
-    watcher.round(:all)
-    watcher.follow_events(until: Clock.monotonic() + timing.poll)
-  }
+  printer.with_printer(
+    print => while not tasks.is_canceled() {
+      watcher.round(:all, print)
+      watcher.follow_events(Clock.monotonic() + timing.poll, print)
+    }
+  )
 }
 
 // Returns when it's time to look at every log, as it is now and then in any case: inotify doesn't
 // see what another machine writes to a shared disk.
-fn Watcher.follow_events(edit self, until: MonotonicTime) {
+fn Watcher.follow_events(edit self, until: MonotonicTime, print: Print) {
   while not tasks.is_canceled() and Clock.monotonic() < until {
     wake_at = min(until, @follower.next_look() else until)
 
     // A wait of no time wouldn't collect the events that are ready.
     :these(changed) = @events.wait(max(wake_at - Clock.monotonic(), 1ms)) else return
     names = changed + @follower.due(Clock.monotonic())
-    if not names.is_empty() { @round(:these(names)) }
+    if not names.is_empty() { @round(:these(names), print) }
   }
 }
 
 // Looks at these logs, or at all of them, and publishes the result. Whatever fails is tried again
 // at the next poll, since a full disk or a lost mount shouldn't end the contest.
-fn Watcher.round(edit self, changed: Changed) {
+fn Watcher.round(edit self, changed: Changed, print: Print) {
   var complaint: Text? = none
   @events.keep_watching() catch e { complaint = "can't use inotify, so only polling: {e}" }
   @look(changed) catch e {
     complaint = "can't read the logs: {e}"
-    for name in @follower.names() {
-      _ = @follower.see(
-        name,
-        :unreadable(kept("its folder can't be read")),
-        true,
-        Clock.monotonic(),
-      )
-    }
+    sight = follower.Sight.unreadable(kept("its folder can't be read"))
+    for name in @follower.names() { _ = @follower.see(name, sight, true, Clock.monotonic()) }
   }
 
   @publish() catch e { complaint = "can't publish: {e}" }
+  if not @is_stale and not @news.is_empty() and print(@news) { @news.clear() }
   if complaint != @complaint {
     io.print_error("clubscore: {complaint else "working again"}")
     @complaint = complaint
@@ -112,5 +110,4 @@ fn Watcher.publish(edit self) {
   }
 
   (@published, @published_warnings, @is_stale) = (shown, warnings, false)
-  io.write_stdout(replace(edit @news, ""))
 }

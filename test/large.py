@@ -1,0 +1,72 @@
+#!/usr/bin/env python3
+# Runs $PROGRAM on 200,000 contacts, about ten times the largest entry in a real contest, while
+# nobody reads what it prints. It starts in an empty folder, and prints its timings.
+import json
+import os
+import random
+import subprocess
+import time
+
+BANDS = [1825, 3525, 7025, 14025, 21025, 28025]
+rng = random.Random(1)
+
+
+def contact(minute):
+    return minute, rng.choice(BANDS), f"K{rng.randrange(60000)}A", f"R{rng.randrange(30000)}"
+
+
+def save(name):
+    with open(f"logs/{name}", "w") as file:
+        for minute, khz, call, region in logs[name]:
+            clock = f"{minute // 60:02}{minute % 60:02}"
+            file.write(f"QSO: {khz} CW 2027-01-09 {clock} W1AW 599 CT {call} 599 {region}\n")
+
+
+def fresh_count():
+    regions = {}
+    for _, khz, call, region in sorted((c for n in sorted(logs) for c in logs[n]), key=lambda c: c[0]):
+        regions.setdefault((khz, call), region)
+    return len(regions) * len(set(regions.values()))
+
+
+def published():
+    try:
+        with open("out/score.json") as file:
+            return json.load(file)["score"]
+    except FileNotFoundError:
+        return None
+
+
+def timed(what, action):
+    expected = fresh_count()
+    action()
+    began = time.monotonic()
+    while published() != expected:
+        assert time.monotonic() < began + 60, (what, published(), expected)
+        time.sleep(0.01)
+    print(f"{what}: {time.monotonic() - began:.2f} s")
+
+
+logs = {f"op{n:02}.log": [contact(i * 1400 // 10000) for i in range(10000)] for n in range(20)}
+os.mkdir("logs")
+for name in logs:
+    save(name)
+
+command = [os.environ["PROGRAM"], "watch", "logs", "out", "--settle=100ms"]
+watcher = subprocess.Popen(command, stdout=subprocess.PIPE)
+try:
+    timed("start", lambda: None)
+    logs["op03.log"] = [(t, khz, call + "B", region) for t, khz, call, region in logs["op03.log"]]
+    timed("every call in a log corrected", lambda: save("op03.log"))
+    del logs["op07.log"][:5000]
+    timed("half a log deleted", lambda: save("op07.log"))
+    logs["op00.log"].append((1439, 7025, "N1NEW", "NEW"))
+    timed("one contact added", lambda: save("op00.log"))
+    with open(f"/proc/{watcher.pid}/status") as status:
+        print(*[line for line in status if line.startswith("VmHWM")], end="")
+finally:
+    watcher.kill()
+    watcher.wait()
+
+counted = subprocess.run([os.environ["PROGRAM"], "count", "logs"], capture_output=True, check=True)
+assert counted.stdout.split()[1] == str(fresh_count()).encode()
