@@ -66,8 +66,14 @@ fn log_rows(names: [Text], logs: Logs, tally: Tally) -> List<LogRow> {
   })
 }
 
+// Our own output may have been sent to a .log file beside the others. If every bad line got a new
+// warning, or the last warning had a count, each would cause another until the disk was full.
+const max_listed_lines = 10
+
 fn line_warnings(name: Str, log: Logbook) -> List<Warning> {
-  var messages = log.bad_lines.map(bad => "line {bad.number} isn't counted: {bad.problem.message}")
+  var messages = log.bad_lines.first_items(max_listed_lines)
+    .map(bad => "line {bad.number} isn't counted: {bad.problem.message}")
+  if log.bad_lines.size > max_listed_lines { messages.push("more lines can't be read either") }
   if log.has_partial_line {
     messages.push("the last line isn't counted until it has a line break")
   }

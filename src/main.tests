@@ -229,3 +229,12 @@ test "the board is still published when nobody reads what's printed" with scenar
     expect score() == 18 and process.stderr().count("can't print") == 1
   })
 }
+
+test "only the first ten bad lines of a log are listed" with scenarios {
+  with_logs(() => {
+    write_file("logs/notes.log", "hello\n".repeat(500))
+    printed = run_command("count logs").stdout
+    expect printed.count("isn't counted") == 10
+    expect printed.ends_with("notes.log: more lines can't be read either\n")
+  })
+}
