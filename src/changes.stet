@@ -14,22 +14,29 @@ pub type Change = added(Contact) | corrected(before: Contact, after: Contact) | 
 // A correction is a new line with the call or the minute of one that's gone. Earlier contacts are
 // matched first, so that if a file is cut short, it's the last ones that are found to be missing.
 pub fn compare(before: [Contact], after: [Contact]) -> Comparison {
+  claim result.fates.size == before.size
+  claim every index, fate in result.fates { is_possible(before[index], fate, after) }
+
   var is_matched = List.filled(after.size, false)
   var fates = List.filled(before.size, Fate.removed)
+  var positions = positions_by_clue(after)
 
-  var by_contents = positions_by(after, contact => contact)
   for index, contact in before {
-    at = first_unmatched(edit by_contents, contact, is_matched) else continue
+    invariant every i, fate in fates { is_possible(before[i], fate, after) }
+    invariant is_index(positions, after)
+
+    at = first_unmatched(edit positions, :contents(contact), is_matched) else continue
     is_matched[at] = true
     fates[index] = :kept(at)
   }
 
-  var by_call = positions_by(after, contact => contact.slot.call)
-  var by_time = positions_by(after, contact => contact.time)
   for index, contact in before {
+    invariant every i, fate in fates { is_possible(before[i], fate, after) }
+    invariant is_index(positions, after)
+
     if fates[index] is not :removed { continue }
-    same_call = first_unmatched(edit by_call, contact.slot.call, is_matched)
-    same_time = first_unmatched(edit by_time, contact.time, is_matched)
+    same_call = first_unmatched(edit positions, :call(contact.slot.call), is_matched)
+    same_time = first_unmatched(edit positions, :time(contact.time), is_matched)
     at = earlier(same_call, same_time) else continue
     is_matched[at] = true
     fates[index] = :corrected(at)
@@ -43,19 +50,58 @@ pub fn compare(before: [Contact], after: [Contact]) -> Comparison {
   Comparison { fates, added }
 }
 
+pub spec fn could_be(was: Contact, now: Contact) -> Bool {
+  was.slot.call == now.slot.call or was.time == now.time
+}
+
+pub spec fn is_possible(was: Contact, fate: Fate, after: [Contact]) -> Bool {
+  match fate {
+    :kept(at) => at < after.size and after[at] == was
+    :corrected(at) => at < after.size and could_be(was, after[at])
+    :removed => true
+  }
+}
+
+// What a contact can be looked up by.
+type Clue = contents(Contact) | call(Text) | time(Moment)
+
 // Each list runs from the last position to the first, so that matched ones are cheap to drop.
-fn positions_by<K: Key + Copy>(contacts: [Contact], key: fn(Contact) -> K) -> Map<K, List<Size>> {
-  var positions = Map<K, List<Size>>()
-  for at, contact in reverse contacts { positions.get_or_insert(key(contact), []).push(at) }
+type Positions = Map<Clue, List<Size>>
+
+spec fn fits(clue: Clue, contact: Contact) -> Bool {
+  match clue {
+    :contents(whole) => contact == whole
+    :call(call) => contact.slot.call == call
+    :time(time) => contact.time == time
+  }
+}
+
+spec fn is_index(positions: Positions, contacts: [Contact]) -> Bool {
+  every clue, listed in positions {
+    every at in listed { at < contacts.size and fits(clue, contacts[at]) }
+  }
+}
+
+fn positions_by_clue(contacts: [Contact]) -> Positions {
+  claim is_index(result, contacts)
+
+  var positions = Positions()
+  for at, contact in reverse contacts {
+    positions.get_or_insert(:contents(contact), []).push(at)
+    positions.get_or_insert(:call(contact.slot.call), []).push(at)
+    positions.get_or_insert(:time(contact.time), []).push(at)
+  }
+
   positions
 }
 
-fn first_unmatched<K: Key>(
-  edit positions: Map<K, List<Size>>,
-  key: K,
-  is_matched: [Bool],
-) -> Size? {
-  edit candidates = positions.get(key) else return none
+fn first_unmatched(edit positions: Positions, clue: Clue, is_matched: [Bool]) -> Size? {
+  claim if result is some(at) { (old positions).get(clue) is some(listed) and listed.has(at) }
+  claim every each, left in positions {
+    (old positions).get(each) is some(listed) and every at in left { listed.has(at) }
+  }
+
+  edit candidates = positions.get(clue) else return none
   loop {
     at = try candidates.last()
     if not is_matched[at] { return at }

@@ -51,7 +51,11 @@ pub fn judge(accepted: Logbook, found: Logbook, writer: Writer) -> Verdict {
   }
 
   if has_new_end_mark(accepted, found) { return :rewrite }
-  if not starts_with(accepted, found) and reaches_old_end(accepted, found, comparison) {
+
+  // A log that ended with a mark is expected to do so again.
+  if accepted.final_end_marks == 0
+      and not starts_with(accepted, found)
+      and reaches_old_end(accepted, found, comparison) {
     return :rewrite
   }
 
@@ -64,14 +68,23 @@ pub spec fn only_adds(accepted: Logbook, found: Logbook) -> Bool {
     and every at, contact in accepted.contacts { found.contacts[at] == contact }
 }
 
-// The ways that a file looks when it's caught in mid-rewrite: still changing, cut inside a line,
-// shorter while its writer has it open, or just the start of what it was.
+// The ways that a file looks when it's caught in mid-rewrite: still changing, cut inside a line, or
+// shorter than it was, and either open for writing or without its old ending.
 pub spec fn looks_unfinished(accepted: Logbook, found: Logbook, writer: Writer) -> Bool {
   is_shorter = found.contacts.size < accepted.contacts.size
   writer is :active
     or found.has_partial_line
-    or is_shorter and writer is :has_open
-    or is_shorter and only_adds(found, accepted) and found.final_end_marks == 0
+    or is_shorter and (writer is :has_open or lacks_ending(accepted, found))
+}
+
+// It has no end mark, and it had one before, or is just the start of what it was, or has nothing
+// that could be its old last contact.
+spec fn lacks_ending(accepted: Logbook, found: Logbook) -> Bool {
+  found.final_end_marks == 0
+    and (accepted.final_end_marks > 0
+      or only_adds(found, accepted)
+      or accepted.contacts.last() is some(old_last)
+        and every contact in found.contacts { not changes.could_be(old_last, contact) })
 }
 
 pub fn starts_with(log: Logbook, start: Logbook) -> Bool {

@@ -46,6 +46,12 @@ test "an end mark that had contacts after it doesn't show that a file is complet
   expect verdict([a, end, b], [a, end, end]) == :rewrite
 }
 
+test "a log that ended with a mark isn't finished without one" {
+  expect verdict([a, b, c, end], [a, c]) == :hold(:cut_short)
+  expect verdict([a, b, c, end], [a, c, end]) == :rewrite
+  expect verdict([a, b, c, end], [a, c, d]) == :rewrite
+}
+
 test "a contact that has become unreadable isn't taken for a deleted one" {
   expect verdict([a, b, c], [a, "QSO: 14025 CW 20", c]) == :hold(:damaged)
   expect verdict(["oops", a, b, c], ["oops", a, c]) == :rewrite
