@@ -7,7 +7,11 @@ import ./club { Club }
 import ./follower { SettlingTime }
 import ./log_folder { LogFolder }
 import ./logbook
+import ./out_folder
 import ./watcher
+
+// Nothing is written anywhere but by the output folder's own two functions.
+claim never uses files except [files.read, out_folder.OutFolder.open, out_folder.OutFolder.publish]
 
 // Keeps a radio club's contest score from its operators' logs.
 type Command =
