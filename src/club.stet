@@ -48,6 +48,11 @@ pub fn Club.offer(edit self, name: Text, found: Logbook, writer: Writer) -> Outc
   claim if result is :held(_) { identical(self, old self) } else { @logs.get(name) == found }
   claim every other: Text { other == name or @logs.get(other) == (old @logs).get(other) }
 
+  // A new log or an append is always accepted.
+  claim if result is :held(_) {
+    (old @logs).get(name) is some(was) and not only_adds(was, found)
+  }
+
   // A file that's caught in mid-rewrite withdraws nothing.
   claim if (old @logs).get(name) is some(was) and looks_unfinished(was, found, writer) {
     @logs.get(name) is some(now) and only_adds(was, now)

@@ -1,5 +1,8 @@
 // These tests run the real main on a simulated machine.
+import file_details
+import io
 import json
+import tasks
 import server/scenarios {
   CommandResult, HostProcess, main_host, power_loss, set_disk_fault, read_file, remove_file,
   run_command, start_command, wait, write_file,
@@ -236,5 +239,24 @@ test "only the first ten bad lines of a log are listed" with scenarios {
     printed = run_command("count logs").stdout
     expect printed.count("isn't counted") == 10
     expect printed.ends_with("notes.log: more lines can't be read either\n")
+  })
+}
+
+test "another user's log is held while it's open, though the system won't say so" with scenarios {
+  with_logs(() => {
+    main_host().run_function(() => file_details.chown("logs/ann.log", 1001, none))
+    main_host().edit_disk(disk => disk.user = 1002)
+    _ = start_watching()
+    main_host().run_function(() => {
+      expect io.is_open_for_writing("logs/ann.log") is none
+      log = io.open_to_write("logs/ann.log")
+      log.write_at(0, file(["1200 20 K1A MA", "1201 20 K9A MA"]))
+      _ = tasks.sleep(1m)
+      expect io.read_text("out/score.txt").starts_with("Score: 12 ")
+      log.close()
+    })
+
+    wait(2s)
+    expect score() == 8
   })
 }
