@@ -12,3 +12,17 @@
 4. A file caught in mid-rewrite never withdraws contacts, even if the watcher restarts meanwhile.
 5. We're told of every station and region that is needed again, and never of one that still counts.
 6. The watcher never changes an operator's log.
+
+## Other rules
+- A log is known by its file's name. One that's removed or renamed keeps its contacts. To retire a log, replace its contents with the line `END-OF-LOG:`.
+- Files whose names begin with a dot, and subfolders, are ignored. A link, a pipe or a folder with a log's name can't be read: `watch` warns of it, and `count` fails.
+- While an edit is held, contacts that are appended to that log wait with it.
+- A line that can't be read isn't counted. The first ten in each log are listed on the board.
+- An edit that loses a contact and gains an unreadable line is held until that line is mended or deleted, or logging resumes.
+- An edit that both deletes contacts and reorders the rest needs `END-OF-LOG:`, or a new contact.
+- An `END-OF-LOG:` that has had contacts after it confirms nothing. It takes one more.
+- Case doesn't matter in calls or regions, zone 05 is zone 5, and K1AB/P is another station than K1AB.
+- A changed line is reported as a correction if it keeps its call or its minute, and otherwise as a removal and an addition.
+- A miscopied call that's corrected is needed again, since others may have skipped that station. It stays listed until it's worked on that band.
+- Nothing is published or printed until it's saved. If saving fails, the old board stays, and the watcher tries again at each poll. A kill can lose printed lines, but not their effect on the board.
+- One watcher at a time may use an output folder. It refuses to start if accepted.state is damaged.
