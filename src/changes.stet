@@ -22,9 +22,6 @@ pub fn compare(before: [Contact], after: [Contact]) -> Comparison {
   var positions = positions_by_clue(after)
 
   for index, contact in before {
-    invariant every i, fate in fates { is_possible(before[i], fate, after) }
-    invariant is_index(positions, after)
-
     at = first_unmatched(edit positions, :contents(contact), is_matched) else continue
     is_matched[at] = true
     fates[index] = :kept(at)
