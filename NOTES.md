@@ -18,7 +18,7 @@
 - Files whose names begin with a dot, and subfolders, are ignored. A link, a pipe or a folder with a log's name can't be read: `watch` warns of it, and `count` fails.
 - While an edit is held, contacts that are appended to that log wait with it.
 - A line that can't be read isn't counted. The first ten in each log are listed on the board.
-- An edit that loses a contact and gains an unreadable line is held until that line is mended or deleted, or logging resumes.
+- An edit that loses or changes a contact and gains an unreadable line is held until that line is mended or deleted, or logging resumes. Unreadable lines are told apart by their text.
 - An edit that both deletes contacts and reorders the rest needs `END-OF-LOG:`, or a new contact.
 - An `END-OF-LOG:` that has had contacts after it confirms nothing. It takes one more.
 - Case doesn't matter in calls or regions, zone 05 is zone 5, and K1AB/P is another station than K1AB.

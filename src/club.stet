@@ -3,7 +3,7 @@ import bytes { Bytes }
 import ./contact { Slot }
 import ./logbook { Logbook }
 import ./report { Report }
-import ./rewrites { Hold, Writer, looks_unfinished, only_adds }
+import ./rewrites { Hold, Writer, looks_damaged, looks_unfinished, only_adds }
 import ./score { Entry, Logs, Tally }
 
 pub type Club {
@@ -57,6 +57,9 @@ pub fn Club.offer(edit self, name: Text, found: Logbook, writer: Writer) -> Outc
   claim if (old @logs).get(name) is some(was) and looks_unfinished(was, found, writer) {
     @logs.get(name) is some(now) and only_adds(was, now)
   }
+
+  // A contact whose line has been broken isn't taken for a deleted or corrected one.
+  claim if (old @logs).get(name) is some(was) and looks_damaged(was, found) { result is :held(_) }
 
   // Whatever has ever counted still counts, or is listed as needed again. Nothing else is listed.
   claim every slot: Slot {

@@ -1,7 +1,8 @@
 // One version of an operator's log, and how it's read from a file's bytes.
 import ./contact { Contact, Problem }
 
-pub data BadLine { number: Int, problem: Problem }
+// Its text tells it from other bad lines, since an edit above it changes its number.
+pub data BadLine { number: Int, problem: Problem, text: List<u8> = [] }
 
 pub data Logbook {
   contacts: List<Contact> = [],  // in the file's order, including those that are struck out
@@ -33,7 +34,7 @@ pub fn parse(file: [u8]) -> Logbook {
     }
 
     parsed = parse_line(line) catch problem {
-      log.bad_lines.push(BadLine { number: index + 1, problem })
+      log.bad_lines.push(BadLine { number: index + 1, problem, text: line })
       continue
     }
 

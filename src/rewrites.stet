@@ -5,7 +5,7 @@
 // end.
 import ./changes { Comparison, Fate }
 import ./contact { Contact }
-import ./logbook { Logbook }
+import ./logbook { BadLine, Logbook }
 
 // What's known about a file's writer.
 pub type Writer =
@@ -18,7 +18,7 @@ pub table Hold | message: Str {
   unsettled    | "it's still changing"
   partial_line | "its last line is unfinished"
   still_open   | "a program still has it open for writing"
-  damaged      | "a contact is gone and a line can't be read. Mend or delete that line"
+  damaged      | "a contact is gone or changed, and a new line can't be read. Mend or delete it"
   cut_short    | "it may have been cut short. If it's complete, add the line END-OF-LOG:"
   old_end_mark | "contacts used to follow its END-OF-LOG: line. If it's complete, add another"
 }
@@ -28,9 +28,10 @@ pub type Verdict = append | rewrite | hold(Hold)
 pub fn judge(accepted: Logbook, found: Logbook, writer: Writer) -> Verdict {
   claim (result is :append) == only_adds(accepted, found)
   claim if result is :rewrite { not looks_unfinished(accepted, found, writer) }
+  claim if result is :rewrite { not looks_damaged(accepted, found) }
 
   // A finished rewrite that's marked as such is never refused.
-  claim if writer is :done and not found.has_partial_line and found.bad_lines.is_empty() {
+  claim if writer is :done and not found.has_partial_line and not gains_bad_line(accepted, found) {
     if found.final_end_marks > 0 and found.inner_end_marks >= accepted.inner_end_marks {
       result is not :hold(_)
     }
@@ -46,7 +47,9 @@ pub fn judge(accepted: Logbook, found: Logbook, writer: Writer) -> Verdict {
 
   // Even an end mark may be left over from the old version, if that's being overwritten in place.
   if writer is :has_open { return :hold(:still_open) }
-  if comparison.fates.has(:removed) and found.bad_lines.size > accepted.bad_lines.size {
+
+  // What looks like a correction may be another contact, beside the line that was broken.
+  if comparison.fates.any(fate => fate is not :kept(_)) and has_new_bad_line(accepted, found) {
     return :hold(:damaged)
   }
 
@@ -87,6 +90,29 @@ spec fn lacks_ending(accepted: Logbook, found: Logbook) -> Bool {
         and every contact in found.contacts { not changes.could_be(old_last, contact) })
 }
 
+// A contact is gone or changed and there's a new unreadable line, and logging hasn't resumed.
+pub spec fn looks_damaged(accepted: Logbook, found: Logbook) -> Bool {
+  (any contact in accepted.contacts { not found.contacts.has(contact) })
+    and gains_bad_line(accepted, found)
+    and not ends_with_new_contact(accepted, found)
+}
+
+spec fn gains_bad_line(accepted: Logbook, found: Logbook) -> Bool {
+  any bad in found.bad_lines {
+    copies(found.bad_lines, bad.text) > copies(accepted.bad_lines, bad.text)
+  }
+}
+
+spec fn copies(lines: [BadLine], text: List<u8>) -> Int { lines.count(line => line.text == text) }
+
+spec fn ends_with_new_contact(accepted: Logbook, found: Logbook) -> Bool {
+  found.contacts.size >= accepted.contacts.size
+    and accepted.contacts.last() is some(old_last)
+    and found.contacts.last() is some(new_last)
+    and new_last.time >= old_last.time
+    and not accepted.contacts.has(new_last)
+}
+
 pub fn starts_with(log: Logbook, start: Logbook) -> Bool {
   start.contacts.size <= log.contacts.size and log.contacts[..start.contacts.size] == start.contacts
 }
@@ -98,6 +124,23 @@ fn has_resumed_logging(accepted: Logbook, found: Logbook, comparison: Comparison
   found.contacts.size >= accepted.contacts.size
     and comparison.added.last() == found.contacts.size - 1
     and new_last.time >= old_last.time
+    and not accepted.contacts.has(new_last)
+}
+
+fn has_new_bad_line(accepted: Logbook, found: Logbook) -> Bool {
+  claim result == gains_bad_line(accepted, found)
+
+  before = count_by_text(accepted.bad_lines)
+  after = count_by_text(found.bad_lines)
+  found.bad_lines.any(bad => (after.get(bad.text) else 0) > (before.get(bad.text) else 0))
+}
+
+fn count_by_text(lines: [BadLine]) -> Map<List<u8>, Int> {
+  claim every text: List<u8> { (result.get(text) else 0) == copies(lines, text) }
+
+  var counts = Map<List<u8>, Int>()
+  for line in lines { counts.increment(line.text) }
+  counts
 }
 
 // A program may append after an end mark, and a later rewrite could be cut just after that mark.

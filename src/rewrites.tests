@@ -57,6 +57,31 @@ test "a contact that has become unreadable isn't taken for a deleted one" {
   expect verdict(["oops", a, b, c], ["oops", a, c]) == :rewrite
 }
 
+test "a broken contact isn't hidden by a line that's mended or added in the same edit" {
+  broken = "QSO: 14025 CW"
+  expect verdict([a, each("oops", "QSO: 7025"), b, c], [a, "1200 20 K5A OH", broken, c])
+    == :hold(:damaged)
+  expect verdict([a, b, c], [a, broken, each("1202 20 K5A OH", "1203 20 K2A OH"), c])
+    == :hold(:damaged)
+  expect verdict([a, broken, b, c], [a, broken, broken, c, end]) == :hold(:damaged)
+  expect verdict([a, b, c], [a, broken, c, c]) == :hold(:damaged)
+}
+
+test "a damaged log is accepted once its line is mended or deleted, or logging resumes" {
+  expect verdict([a, b, c], [a, "1202 20 K2B NY", c]) == :rewrite
+  expect verdict([a, b, c], [a, c]) == :rewrite
+  expect verdict([a, b, c], [a, "QSO: 14025 CW", c, d]) == :rewrite
+}
+
+test "an unreadable line that has only moved isn't a new one" {
+  expect verdict([a, b, "oops", c, d], [a, "oops", c, d]) == :rewrite
+}
+
+test "a doubled line doesn't show that logging has resumed" {
+  // This is the log being reversed in place, with one line still to write.
+  expect verdict([a, b, c], [c, b, c], :has_open) == :hold(:still_open)
+}
+
 test "a file that's being sorted another way isn't finished just because its old end is there" {
   expect verdict([a, b, c], [c, b]) == :hold(:cut_short)
   expect verdict([a, b, c], [c, b, a]) == :rewrite
