@@ -2,8 +2,9 @@
 import bytes { Bytes }
 import ./contact { Slot }
 import ./logbook { Logbook }
+import ./progress { is_cut_rewrite }
 import ./report { Report }
-import ./rewrites { Hold, Writer, looks_damaged, looks_unfinished, only_adds }
+import ./rewrites { Hold, Writer, adds_end_mark, looks_damaged, looks_unfinished, only_adds }
 import ./score { Entry, Logs, Tally }
 
 pub type Club {
@@ -56,6 +57,12 @@ pub fn Club.offer(edit self, name: Text, found: Logbook, writer: Writer) -> Outc
   // A file that's caught in mid-rewrite withdraws nothing.
   claim if (old @logs).get(name) is some(was) and looks_unfinished(was, found, writer) {
     @logs.get(name) is some(now) and only_adds(was, now)
+  }
+
+  // However long its writer has been gone, a rewrite that keeps, corrects or deletes each line in
+  // turn withdraws no contact that it has yet to write.
+  claim if (old @logs).get(name) is some(was) and is_cut_rewrite(was.rows(), found.rows()) {
+    adds_end_mark(was, found) or @logs.get(name) is some(now) and only_adds(was, now)
   }
 
   // A contact whose line has been broken isn't taken for a deleted or corrected one.

@@ -1,8 +1,12 @@
 // One version of an operator's log, and how it's read from a file's bytes.
 import ./contact { Contact, Problem }
 
-// Its text tells it from other bad lines, since an edit above it changes its number.
-pub data BadLine { number: Int, problem: Problem, text: List<u8> = [] }
+pub data BadLine {
+  number: Int,
+  problem: Problem,
+  text: List<u8> = [],  // to know it again, since an edit above it changes its number
+  contacts_before: Size = 0,
+}
 
 pub data Logbook {
   contacts: List<Contact> = [],  // in the file's order, including those that are struck out
@@ -10,6 +14,28 @@ pub data Logbook {
   has_partial_line: Bool = false,
   inner_end_marks: Int = 0,  // the END-OF-LOG lines that have a contact after them
   final_end_marks: Int = 0,  // those that don't
+}
+
+// A contact, or none for a line that can't be read.
+pub type Row = Contact?
+
+// The contacts and the unreadable lines, in the file's order.
+pub fn Logbook.rows(self) -> List<Row> {
+  claim result.filter_map(row => row) == @contacts
+  claim result.size == @contacts.size + @bad_lines.size
+
+  var rows = List<Row>(), next_bad = 0
+  for at, contact in @contacts {
+    while next_bad < @bad_lines.size and @bad_lines[next_bad].contacts_before <= at {
+      rows.push(none)
+      next_bad += 1
+    }
+
+    rows.push(contact)
+  }
+
+  for _ in next_bad..@bad_lines.size { rows.push(none) }
+  rows
 }
 
 type Line = qso(Contact) | end_mark | other
@@ -34,7 +60,8 @@ pub fn parse(file: [u8]) -> Logbook {
     }
 
     parsed = parse_line(line) catch problem {
-      log.bad_lines.push(BadLine { number: index + 1, problem, text: line })
+      contacts_before = log.contacts.size
+      log.bad_lines.push(BadLine { number: index + 1, problem, text: line, contacts_before })
       continue
     }
 

@@ -36,3 +36,9 @@ test "damage to one line never costs another" (position: u8, junk: List<u8>) {
   expect log.contacts.first() == parse(first).contacts.first()
   expect log.contacts.last() == parse(first).contacts.first()
 }
+
+test "each unreadable line has its place among the contacts" {
+  log = parse("one\nNAME: Ann\n{first}two\n\nthree\n{struck}four\nfi")
+  expect log.rows() == [none, log.contacts[0], none, none, log.contacts[1], none]
+  expect log.bad_lines.map(bad => bad.text.utf8_lossy()) == ["one", "two", "three", "four"]
+}

@@ -1,4 +1,5 @@
 // These tests run the real main on a simulated machine.
+import codec
 import file_details
 import io
 import json
@@ -258,5 +259,23 @@ test "another user's log is held while it's open, though the system won't say so
 
     wait(2s)
     expect score() == 8
+  })
+}
+
+// Saved before unreadable lines had their text and place: K1A, a bad line and K3A, with K2A needed.
+const first_layout =
+  "83f63be84d84776282d32d5837c0d67b434b324183006e45dd20fa47616e6e2e6c6f6701840a0ce437d8c667fd"
+    + "0082d32d5837c0d67b434b32411e00de01d7a16406424e5961424e596247616e6e2e6c6f6785ee402c76397947"
+    + "ccd3ea00a2040a0ce437d8c667fd0082d32d5837c0d67b434b31411e00d0dacfa16406424d410082d32d5837c0"
+    + "d67b434b33411e00ec28dea16406425041a102373a766bc0ff1d020000"
+
+test "a state that an earlier version saved is still read" with scenarios {
+  with_logs(() => {
+    remove_file("logs/bob.log")
+    write_file("logs/ann.log", "")
+    write_file("out/accepted.state", codec.from_hex(first_layout) else panic("it's hex"))
+    _ = start_watching()
+    expect score() == 4 and board().contains("K2A on 20m (NY), was in ann.log")
+    expect board().contains("ann.log: line 2 isn't counted")
   })
 }

@@ -6,6 +6,7 @@
 import ./changes { Comparison, Fate }
 import ./contact { Contact }
 import ./logbook { BadLine, Logbook }
+import ./progress { is_cut_rewrite }
 
 // What's known about a file's writer.
 pub type Writer =
@@ -29,6 +30,9 @@ pub fn judge(accepted: Logbook, found: Logbook, writer: Writer) -> Verdict {
   claim (result is :append) == only_adds(accepted, found)
   claim if result is :rewrite { not looks_unfinished(accepted, found, writer) }
   claim if result is :rewrite { not looks_damaged(accepted, found) }
+  claim if is_cut_rewrite(accepted.rows(), found.rows()) and not adds_end_mark(accepted, found) {
+    result is not :rewrite
+  }
 
   // A finished rewrite that's marked as such is never refused.
   claim if writer is :done and not found.has_partial_line and not gains_bad_line(accepted, found) {
@@ -43,7 +47,8 @@ pub fn judge(accepted: Logbook, found: Logbook, writer: Writer) -> Verdict {
 
   // Some programs never close their log, so this is the only sign that they'll ever give.
   comparison = changes.compare(accepted.contacts, found.contacts)
-  if has_resumed_logging(accepted, found, comparison) { return :rewrite }
+  may_be_cut = progress.may_be_cut(accepted.rows(), found.rows())
+  if not may_be_cut and has_resumed_logging(accepted, found, comparison) { return :rewrite }
 
   // Even an end mark may be left over from the old version, if that's being overwritten in place.
   if writer is :has_open { return :hold(:still_open) }
@@ -58,6 +63,7 @@ pub fn judge(accepted: Logbook, found: Logbook, writer: Writer) -> Verdict {
   // A log that ended with a mark is expected to do so again.
   if accepted.final_end_marks == 0
       and not starts_with(accepted, found)
+      and not may_be_cut
       and reaches_old_end(accepted, found, comparison) {
     return :rewrite
   }
@@ -88,6 +94,12 @@ spec fn lacks_ending(accepted: Logbook, found: Logbook) -> Bool {
       or only_adds(found, accepted)
       or accepted.contacts.last() is some(old_last)
         and every contact in found.contacts { not changes.could_be(old_last, contact) })
+}
+
+// It ends with a mark, and has more of them than the old version had before its last contact.
+pub spec fn adds_end_mark(accepted: Logbook, found: Logbook) -> Bool {
+  found.final_end_marks > 0
+    and found.inner_end_marks + found.final_end_marks > accepted.inner_end_marks
 }
 
 // A contact is gone or changed and there's a new unreadable line, and logging hasn't resumed.

@@ -1,5 +1,5 @@
 import ./logbook
-import ./samples { file, log_of }
+import ./samples { Few, Sample, file, log_of }
 
 const a = "1200 20 K1A MA"
 const b = "1202 20 K2A NY"
@@ -126,4 +126,78 @@ test "a rewrite is held wherever it's cut, and accepted when it's whole" {
     if judge(accepted, found, :done) is :hold(_) { continue }
     expect found.contacts == logbook.parse(whole).contacts
   }
+}
+
+// Real logs have several contacts in a minute, a call on several bands, doubled lines and
+// unreadable ones. Samples have so few values that all of those are common.
+type OldLine = readable(Sample) | unreadable(Few)
+
+type LineEdit =
+  | keep
+  | delete
+  | toggle_strike
+  | keep_call(Sample)
+  | keep_minute(Sample)
+  | garble(Few)
+
+type BusyRewrite = List<(OldLine, LineEdit)> where it.size <= 6
+
+fn OldLine.written(self) -> Text {
+  match self {
+    :readable(sample) => samples.line(sample.short())
+    :unreadable(n) => "QSO: {n}\n"
+  }
+}
+
+fn OldLine.rewritten(self, edit_: LineEdit) -> Text {
+  now: OldLine = match (self, edit_) {
+    (_, :delete) => return ""
+    (_, :garble(n)) => :unreadable(n)
+    (:readable(was), :toggle_strike) => :readable(Sample { ..was, is_struck: not was.is_struck })
+    (:readable(was), :keep_call(fix)) => :readable(Sample { ..fix, station: was.station })
+    (:readable(was), :keep_minute(fix)) => :readable(Sample { ..fix, minute: was.minute })
+    (:unreadable(_), :keep_call(fix) | :keep_minute(fix)) => :readable(fix)
+    (_, :keep) | (:unreadable(_), :toggle_strike) => self
+  }
+
+  now.written()
+}
+
+test "wherever a busy log's rewrite is cut, no contact that it has yet to write is withdrawn" (
+  rewrite: BusyRewrite,
+) {
+  accepted = logbook.parse(rewrite.map(((was, _)) => was.written()).join(""))
+  var written = ""
+  for index, (line, edit_) in rewrite {
+    to_come = rewrite[index..].filter(((_, each)) => each is not :delete)
+    owed = logbook.parse(to_come.map(((was, _)) => was.written()).join("")).contacts
+    next = line.rewritten(edit_)
+    for size in 0..next.size {
+      found = logbook.parse(concat([written, next.bytes[..size]]))
+      expect judge(accepted, found, :done) is :hold(_)
+        or owed.all(contact => found.contacts.has(contact))
+    }
+
+    written.add(next)
+  }
+}
+
+test "a line that's corrected to match the last one isn't taken for the log's end" {
+  // The whole rewrites would have gone on to b, and then to the last line.
+  expect verdict([a, b, "X {a}"], ["X {a}"]) == :hold(:cut_short)
+  expect verdict([a, b, "1200 40 K1A MA"], ["1200 40 K1A MA"]) == :hold(:cut_short)
+  expect verdict([a, b, "1200 40 K1A MA"], ["1200 40 K1A MA", each(end, d)]) == :rewrite
+}
+
+test "a mended line isn't taken for the last contact's correction, or for a new contact" {
+  mended = each("1204 20 K5A OH", "1203 20 K3A PA", "1205 20 K5A OH")
+  expect verdict([a, "oops", c], [a, mended]) == :hold(:cut_short)
+  expect verdict([a, "oops", c], [a, mended], :has_open) == :hold(:still_open)
+  expect verdict([a, "oops", c], [a, mended, c]) == :rewrite
+}
+
+test "an unreadable line can be deleted along with a correction elsewhere" {
+  expect verdict([a, "oops", c], ["X {a}", c]) == :rewrite
+  expect verdict([a, "oops", b, c], [a, b, "X {c}"]) == :rewrite
+  expect verdict([a, c, "oops"], [a, "X {c}"]) == :rewrite
 }
