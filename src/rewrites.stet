@@ -64,7 +64,7 @@ pub fn judge(accepted: Logbook, found: Logbook, writer: Writer) -> Verdict {
   if accepted.final_end_marks == 0
       and not starts_with(accepted, found)
       and not may_be_cut
-      and reaches_old_end(accepted, found, comparison) {
+      and (reaches_old_end(accepted, found, comparison) or has_every_contact(accepted, found)) {
     return :rewrite
   }
 
@@ -175,6 +175,13 @@ fn reaches_old_end(accepted: Logbook, found: Logbook, comparison: Comparison) ->
       at > last_kept and not moves_before_gap(accepted, fates, found.contacts[at])
     some(:removed) | none => false
   }
+}
+
+// Copies of a doubled line can't be told apart, so an edit to one can look like a reordering.
+fn has_every_contact(accepted: Logbook, found: Logbook) -> Bool {
+  claim result == every contact in accepted.contacts { found.contacts.has(contact) }
+
+  Set.of(found.contacts).has_all(Set.of(accepted.contacts))
 }
 
 // A program that sorts by time would write this correction before a contact that's now missing.

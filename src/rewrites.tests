@@ -201,3 +201,35 @@ test "an unreadable line can be deleted along with a correction elsewhere" {
   expect verdict([a, "oops", b, c], [a, b, "X {c}"]) == :rewrite
   expect verdict([a, c, "oops"], [a, "X {c}"]) == :rewrite
 }
+
+test "any one line of a busy log can be corrected, struck out, mended or deleted" (
+  rewrite: BusyRewrite,
+) {
+  lines = rewrite.map(((was, _)) => was.written())
+  accepted = logbook.parse(lines.join(""))
+  for index, (line, chosen) in rewrite {
+    for edit_ in [chosen, :delete, :toggle_strike] {
+      var edited_lines = copy lines
+      edited_lines[index] = line.rewritten(edit_)
+      found = logbook.parse(edited_lines.join(""))
+      is_shorter = found.contacts.size < accepted.contacts.size
+      expected: Hold? = if is_shorter and edit_ is :garble(_) {
+        :damaged
+      } else if is_shorter and found.contacts == accepted.contacts[..found.contacts.size] {
+        :cut_short
+      } else {
+        none
+      }
+
+      expect (if judge(accepted, found, :done) is :hold(why) { why } else { none }) == expected
+    }
+  }
+}
+
+test "either copy of a doubled line can be struck out or deleted" {
+  expect verdict([a, b, b], [a, "X {b}", b]) == :rewrite
+  expect verdict([a, b, b], [a, b, "X {b}"]) == :rewrite
+  expect verdict([a, b, a, c], [b, a, c]) == :rewrite
+  expect verdict([a, b, a, c], [a, b, c]) == :rewrite
+  expect verdict([a, b, b], [a, b]) == :hold(:cut_short)
+}
