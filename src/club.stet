@@ -47,6 +47,7 @@ pub fn Club.restore(take saved: Saved) -> Club? {
 // This is the only way that a log changes.
 pub fn Club.offer(edit self, name: Text, found: Logbook, writer: Writer) -> Outcome {
   claim if result is :held(_) { identical(self, old self) } else { @logs.get(name) == found }
+  claim if result is :unchanged { identical(self, old self) }
   claim every other: Text { other == name or @logs.get(other) == (old @logs).get(other) }
 
   // A new log or an append is always accepted.

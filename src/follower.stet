@@ -4,7 +4,7 @@ import ./board { Warning }
 import ./club { Club }
 import ./logbook
 import ./report { Report }
-import ./rewrites { Writer }
+import ./rewrites { Writer, only_adds }
 
 // What one look at a file found.
 pub type Sight = contents(List<u8>) | unreadable(reason: Text)
@@ -12,6 +12,11 @@ pub type Sight = contents(List<u8>) | unreadable(reason: Text)
 pub type SettlingTime = Duration where it > 0s, "has to be more than 0s"
 
 pub type Follower { pub readonly club: Club, settle: SettlingTime, files: Map<Text, File> = Map() }
+  // A file that isn't held is the accepted log, so nothing is missed by not offering it again.
+  claim every name, file in @files {
+    file.held is not none
+      or file.sight is :contents(bytes) and @club.logs.get(name) == logbook.parse(bytes)
+  }
 
 type File {
   sight: Sight,
@@ -36,6 +41,40 @@ pub fn Follower.see(
 ) -> Report? {
   // A file that's missing or can't be read changes nothing.
   claim if old sight is :unreadable(_) { identical(@club, old @club) }
+
+  // Each change that's seen starts the settling time again, for that file alone.
+  claim @files.get(name) is some(file)
+    and file.sight == old sight
+    and file.unchanged_since == (old self).first_seen(name, old sight, now)
+  claim every other: Text {
+    other == name or @files.get(other) == (old @files).get(other)
+  }
+
+  claim @settle == old @settle
+
+  // The club is offered what was seen, and is told the truth about its writer.
+  claim before Club.offer(_, offered, found, writer) {
+    offered == name
+      and old sight is :contents(bytes)
+      and found == logbook.parse(bytes)
+      and (writer is :active) == (old self).is_settling(name, old sight, now)
+      and (writer is :has_open) == (writer is not :active and may_be_open)
+  }
+
+  // So a file that has just changed withdraws nothing, and nor does a shorter one that may be open.
+  claim if (old @club).logs.get(name) is some(was) {
+    @club.logs.get(name) is some(is_now)
+      and (if (old self).is_settling(name, old sight, now) { only_adds(was, is_now) })
+      and (if may_be_open { is_now.contacts.size >= was.contacts.size })
+  }
+
+  // A new log or an append is accepted at once.
+  claim if old sight is :contents(bytes) and @club.logs.get(name) != logbook.parse(bytes) {
+    (old @club).logs.get(name) is some(was) and not only_adds(was, logbook.parse(bytes))
+  }
+
+  // Every change to the club is reported, so that it gets published.
+  claim if result is none { identical(@club, old @club) }
 
   if @files.get(name) is some(known) and known.sight == sight {
     if known.held is none { return none }
@@ -74,6 +113,15 @@ pub fn Follower.see(
   if is_news { held.warning = problem }
   file.held = held
   none
+}
+
+// When this file was first seen as it is now, with nothing else seen since.
+spec fn Follower.first_seen(self, name: Text, sight: Sight, now: MonotonicTime) -> MonotonicTime {
+  if @files.get(name) is some(file) and file.sight == sight { file.unchanged_since } else { now }
+}
+
+spec fn Follower.is_settling(self, name: Text, sight: Sight, now: MonotonicTime) -> Bool {
+  now < @first_seen(name, sight, now) + @settle
 }
 
 // Every name that's worth a look even if the folder doesn't list it.

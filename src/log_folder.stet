@@ -25,5 +25,8 @@ pub fn LogFolder.read(self, name: Str) -> List<u8> { @folder.read(name) }
 // Linux answers this by whether it grants a lease. It can't for another user's file or on a network
 // disk, and then the result is none.
 pub fn LogFolder.has_writer(self, name: Str) -> Bool? {
-  @folder.is_open_for_writing(name) catch _ { true }  // A failure mustn't let a rewrite through.
+  // A failure mustn't let a rewrite through.
+  claim result == true or io.Folder.is_open_for_writing(_, name) returned result
+
+  @folder.is_open_for_writing(name) catch _ { true }
 }

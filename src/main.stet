@@ -13,6 +13,9 @@ import ./watcher
 // Nothing is written anywhere but by the output folder's own two functions.
 claim never uses files except [files.read, out_folder.OutFolder.open, out_folder.OutFolder.publish]
 
+// No version of a log reaches the club without the follower's word on its writer.
+claim never uses Club.offer except [follower.Follower.see]
+
 // Keeps a radio club's contest score from its operators' logs.
 type Command =
   | watch(logs: cli.File, out: cli.File, Options)  // follow the logs, and publish the score in OUT

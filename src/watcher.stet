@@ -81,6 +81,27 @@ fn Watcher.look(edit self, changed: Changed) {
 }
 
 fn Watcher.look_at(edit self, folder: LogFolder, name: Text) {
+  // A writer could close the file just after it's read, so the question has to come first.
+  claim before LogFolder.has_writer(_, _) { LogFolder.read never called }
+
+  // A file only passes for closed if the system says so, or can't say and no write is unclosed.
+  claim before Follower.see(_, seen, _, may_be_open, _) {
+    seen == name
+      and (may_be_open
+        or LogFolder.has_writer(_, name) returned some(false)
+        or LogFolder.has_writer(_, name) returned none
+          and Events.saw_unclosed_write(_, name) returned false)
+  }
+
+  // What's passed on is what was read, with a time from after that.
+  claim before Follower.see(_, _, sight, _, now) {
+    last Clock.monotonic returned time
+      and time == now
+      and if sight is :contents(bytes) { LogFolder.read(_, name) returned bytes }
+  }
+
+  claim before LogFolder.read(_, _) { Clock.monotonic never called }
+
   // Asking can hold up the log's own program for an instant, so we only ask when it matters.
   may_be_open = not @follower.is_holding(name)
     or (folder.has_writer(name) else @events.saw_unclosed_write(name))
