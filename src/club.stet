@@ -20,6 +20,9 @@ pub type Club {
   claim every slot, _ in @needed { not @tally.credits.has(slot) }
   claim every region in @needed_regions { not @tally.regions.has(region) }
 
+  // The board names a need by its contact.
+  claim every slot, lost in @needed { lost.contact.slot == slot }
+
 pub type Outcome = unchanged | accepted(Report) | held(Hold)
 
 pub fn Club.new(take logs: Logs) -> Club {
@@ -32,16 +35,46 @@ pub data Saved { logs: Logs, needed: Map<Slot, Entry>, needed_regions: Set<Text>
 pub Saved is Bytes { is_saved = true }
 
 pub fn Club.to_saved(self) -> Saved {
+  claim @matches(result)
+
   Saved { logs: @logs, needed: @needed, needed_regions: @needed_regions }
 }
 
 // Returns none if the needs contradict the logs, as they never do in what we saved.
 pub fn Club.restore(take saved: Saved) -> Club? {
+  claim if result is some(club) { club.matches(old saved) }
+
   Saved { logs, needed, needed_regions } = take saved
   tally = score.count(logs)
-  if needed.any((slot, _) => tally.credits.has(slot)) { return none }
+  if needed.any((slot, lost) => tally.credits.has(slot) or lost.contact.slot != slot) {
+    return none
+  }
+
   if needed_regions.any(region => tally.regions.has(region)) { return none }
   Club { logs, tally, needed, needed_regions }
+}
+
+pub spec fn Club.matches(self, saved: Saved) -> Bool {
+  @logs == saved.logs and @needed == saved.needed and @needed_regions == saved.needed_regions
+}
+
+pub proof fn saved_reads_back(club: Club) {
+  claim if bytes.encode(club.to_saved()) returns file
+      and bytes.try_decode<Saved>(file) returns read_back {
+    read_back is some(saved) and club.matches(saved)
+  }
+}
+
+// What's saved can always be restored, and gives the same logs, needs, credits and regions.
+pub proof fn restart_changes_nothing(club: Club, saved: Saved) {
+  require club.matches(saved)
+  claim Club.restore(saved) is some(restored)
+    and restored.logs == club.logs
+    and restored.needed == club.needed
+    and restored.needed_regions == club.needed_regions
+    and restored.tally == club.tally
+
+  score.one_tally(club.logs, club.tally, saved.logs, score.count(saved.logs))
 }
 
 // This is the only way that a log changes.

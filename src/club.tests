@@ -46,8 +46,23 @@ test "after any finished rewrites, the score and the needs match a plain model" 
         .map(sample => "K{sample.station}A on {if sample.is_on_40 { 40 } else { 20 }}m")
     )
     ever_worked.add_all(worked)
-    club = Club.restore(club.to_saved()) else panic("it can be restored")
+    saved = bytes.try_decode<Saved>(bytes.encode(club.to_saved())) else panic("it reads back")
+    club = Club.restore(saved) else panic("it can be restored")
     expect club.tally.score() == model_score(logs)
     expect club.needs() == ever_worked.difference(worked).keys().sorted()
   }
+}
+
+test "saved needs that contradict the logs, or themselves, are refused" {
+  var club = Club.new(Map())
+  _ = club.give("ann", ["1200 20 K1A MA", "1201 20 K2A NY"])
+  counted = copy club.to_saved().logs
+  _ = club.give("ann", ["X 1200 20 K1A MA", "1201 20 K2A NY"])
+  saved = club.to_saved()
+  misfiled = Map.of(saved.needed.values(), lost => (Slot { call: "K9A", band: :m20 }, lost))
+
+  expect Club.restore(saved) is not none
+  expect Club.restore(Saved { ..saved, logs: counted, needed_regions: Set() }) is none
+  expect Club.restore(Saved { ..saved, logs: counted, needed: Map() }) is none
+  expect Club.restore(Saved { ..saved, needed: misfiled }) is none
 }

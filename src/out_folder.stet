@@ -37,6 +37,16 @@ fn OutFolder.state_file(self) -> Path { "{@path}/accepted.state" }
 
 // Without this, a restart in the middle of a rewrite would take half a log for the whole of it.
 pub fn OutFolder.load(self) -> Club {
+  // Only a missing file gives an empty club. Otherwise it's the one that the file holds.
+  claim if succeeds {
+    (io.read failed io.Error { reason: :missing, .. } and result.logs.is_empty())
+      or any io.read(path, _) returned state {
+        path == @state_file()
+          and bytes.try_decode<club.Saved>(state) is some(saved)
+          and result.matches(saved)
+      }
+  }
+
   state = io.read(@state_file()) catch io.Error { reason: :missing, .. } { return Club.new(Map()) }
   saved = bytes.try_decode<club.Saved>(state) else fail Refusal.damaged
   Club.restore(saved) else fail Refusal.damaged
@@ -44,6 +54,16 @@ pub fn OutFolder.load(self) -> Club {
 
 // The logs are saved first, so that no crash can lose a contact that has been on the board.
 pub fn OutFolder.publish(self, accepted: Club, shown: Board) {
+  claim before io.save(path, contents, is_durable) {
+    if io.save.calls.size == 0 {
+      path == @state_file() and contents == bytes.encode(accepted.to_saved()) and is_durable
+    } else {
+      io.save never failed
+    }
+  }
+
+  claim if succeeds { io.save.calls.size == 4 and io.save never failed }
+
   io.save(@state_file(), bytes.encode(accepted.to_saved()))
   io.save("{@path}/worked.txt", board.worked_list(accepted))
   io.save("{@path}/score.json", json.pretty(json.encode(shown)) + "\n")

@@ -83,3 +83,15 @@ pub proof fn ties_have_one_outcome(logs: Logs, a: Map<Slot, Entry>, b: Map<Slot,
   require is_fair(a, logs), is_fair(b, logs)
   claim every slot: Slot { a.get(slot) == b.get(slot) }
 }
+
+// So the same logs have only one tally.
+pub proof fn one_tally(logs: Logs, a: Tally, same_logs: Logs, b: Tally) {
+  require logs == same_logs, is_count_of(a, logs), is_count_of(b, same_logs)
+  claim a == b
+
+  prove is_fair(b.credits, logs)
+
+  ties_have_one_outcome(logs, a.credits, b.credits)
+  prove a.credits == b.credits
+  prove every region: Text { a.regions.has(region) == b.regions.has(region) }
+}
