@@ -26,7 +26,7 @@ pub data Need { call: Text, band: Text, region: Text, was_in: Text }
 pub data Warning { log: Text, message: Text }
 
 pub fn Board.new(club: Club, file_warnings: [Warning]) -> Board {
-  claim result.score == club.tally.credits.size * club.tally.regions.size
+  claim result.shows(club)
 
   logs = club.logs
   tally = club.tally
@@ -42,6 +42,32 @@ pub fn Board.new(club: Club, file_warnings: [Warning]) -> Board {
     regions_needed_again: club.needed_regions.keys().sorted(),
     warnings: warnings.sorted_by(warning => warning.log[..]),
   }
+}
+
+// The board has the club's score, and lists each station and region that's needed again, once.
+pub spec fn Board.shows(self, club: Club) -> Bool {
+  @score == club.tally.credits.size * club.tally.regions.size
+    and @contacts == club.tally.credits.size
+    and is_list_of(@regions, club.tally.regions)
+    and is_list_of(@regions_needed_again, club.needed_regions)
+    and @needed_again.size == club.needed.size
+    and (every slot, _ in club.needed {
+      any listed in @needed_again { listed.names(slot) }
+    })
+    and every listed in @needed_again {
+      any slot, _ in club.needed { listed.names(slot) }
+    }
+}
+
+spec fn is_list_of(listed: [Text], regions: Set<Text>) -> Bool {
+  listed.size == regions.size and every region: Text { listed.has(region) == regions.has(region) }
+}
+
+spec fn Need.names(self, slot: Slot) -> Bool { @call == slot.call and @band == slot.band.label }
+
+// No two bands have the same label, so a need names just one station and band.
+pub proof fn needs_are_unambiguous(listed: Need, a: Slot, b: Slot) {
+  claim if listed.names(a) and listed.names(b) { a == b }
 }
 
 fn need(lost: Entry) -> Need {

@@ -111,6 +111,8 @@ pub fn Club.offer(edit self, name: Text, found: Logbook, writer: Writer) -> Outc
     @has_known_region(region) == ((old self).has_known_region(region) or @tally.regions.has(region))
   }
 
+  claim if result is :accepted(report) { report.announces(old @tally, @tally) }
+
   if @logs.get(name) is some(accepted) {
     if accepted == found { return :unchanged }
     if rewrites.judge(accepted, found, writer) is :hold(why) { return :held(why) }

@@ -54,6 +54,7 @@ pub fn OutFolder.load(self) -> Club {
 
 // The logs are saved first, so that no crash can lose a contact that has been on the board.
 pub fn OutFolder.publish(self, accepted: Club, shown: Board) {
+  proved require shown.shows(accepted)
   claim before io.save(path, contents, is_durable) {
     if io.save.calls.size == 0 {
       path == @state_file() and contents == bytes.encode(accepted.to_saved()) and is_durable

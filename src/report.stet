@@ -26,6 +26,8 @@ pub data Report {
 }
 
 pub fn Report.new(log: Str, was: Logbook?, now: Logbook, before: Tally, after: Tally) -> Report {
+  claim result.announces(before, after)
+
   var kind = Kind.first(now.contacts.size), edits = List<Change>()
   if was is some(earlier) {
     kind = if rewrites.starts_with(now, earlier) { :appended } else { :edited }
@@ -38,7 +40,23 @@ pub fn Report.new(log: Str, was: Logbook?, now: Logbook, before: Tally, after: T
   Report { log, kind, changes: edits, effects, old_score: before.score(), new_score: after.score() }
 }
 
+// It has both scores, and says that a station or a region is needed again just if it was lost.
+pub spec fn Report.announces(self, before: Tally, after: Tally) -> Bool {
+  @old_score == before.credits.size * before.regions.size
+    and @new_score == after.credits.size * after.regions.size
+    and (every slot: Slot {
+      @effects.has(:needed_again(slot))
+        == (before.credits.has(slot) and not after.credits.has(slot))
+    })
+    and every region: Text {
+      @effects.has(:region_needed_again(region))
+        == (before.regions.has(region) and not after.regions.has(region))
+    }
+}
+
 fn duplicates(log: Str, edits: [Change], after: Tally) -> List<Effect> {
+  claim every effect in result { effect is :duplicate(_) }
+
   var effects = List<Effect>()
   for change in edits {
     contact = match change {
@@ -55,6 +73,11 @@ fn duplicates(log: Str, edits: [Change], after: Tally) -> List<Effect> {
 }
 
 fn credit_effects(log: Str, edits: [Change], before: Tally, after: Tally) -> List<Effect> {
+  claim every effect in result { effect is :credit_passed(_, _) | :needed_again(_) }
+  claim every slot: Slot {
+    result.has(:needed_again(slot)) == (before.credits.has(slot) and not after.credits.has(slot))
+  }
+
   var corrections = Set<(Contact, Contact)>()
   for change in edits {
     if change is :corrected(from, to) { corrections.add((from, to)) }
@@ -78,6 +101,12 @@ fn credit_effects(log: Str, edits: [Change], before: Tally, after: Tally) -> Lis
 }
 
 fn region_effects(before: Tally, after: Tally) -> List<Effect> {
+  claim every effect in result { effect is :new_region(_) | :region_needed_again(_) }
+  claim every region: Text {
+    result.has(:region_needed_again(region))
+      == (before.regions.has(region) and not after.regions.has(region))
+  }
+
   gained = after.regions.difference(before.regions).keys().sorted()
   lost = before.regions.difference(after.regions).keys().sorted()
   gained.map(region => Effect.new_region(region))

@@ -22,6 +22,8 @@ unique type Watcher {
   news: Text = "",        // what to print once it has been
   complaint: Text? = none,
 }
+  // No change to the club can go unpublished without our knowing.
+  claim @is_stale or @published is some(shown) and shown.shows(@follower.club)
 
 // Only returns if it can't start, or is canceled.
 pub fn watch(logs: Path, out: Path, timing: Timing) {
@@ -118,6 +120,10 @@ fn Watcher.look_at(edit self, folder: LogFolder, name: Text) {
 fn kept(problem: Str) -> Text { "{problem}, so any contacts that were accepted still stand" }
 
 fn Watcher.publish(edit self) {
+  // It's only up to date once the files have been written.
+  claim if succeeds { not @is_stale }
+  claim if old @is_stale and not @is_stale { OutFolder.publish returned _ }
+
   warnings = @follower.warnings()
   if @out.reopen_if_lost() or warnings != @published_warnings { @is_stale = true }
   if not @is_stale { return }
