@@ -8,7 +8,7 @@ import server/scenarios {
   CommandResult, HostProcess, main_host, power_loss, set_disk_fault, read_file, remove_file,
   run_command, start_command, wait, write_file,
 }
-import ./samples { file }
+import ./samples { Few, Sample, file, file_of_samples, model_count, model_score }
 
 // The machine starts with a folder of two logs, which share K1A on 20m.
 fn with_logs(scene: fn()) {
@@ -277,5 +277,102 @@ test "a state that an earlier version saved is still read" with scenarios {
     _ = start_watching()
     expect score() == 4 and board().contains("K2A on 20m (NY), was in ann.log")
     expect board().contains("ann.log: line 2 isn't counted")
+  })
+}
+
+type Samples = List<Sample> where it.size <= 4
+
+type Step =
+  | append(operator: Few, Sample)
+  | rewrite(operator: Few, Samples)
+  | die_rewriting(operator: Few, written: u8)
+  | remove(operator: Few)
+  | lose_power
+
+type Steps = List<Step> where it.size <= 8
+
+// What counts, in the words that are used when it's needed again.
+fn counting(logs: [List<Sample>]) -> Set<Text> {
+  (worked, regions) = model_count(logs)
+  Set.of(worked + regions.map(region => "region {region}"))
+}
+
+fn needs_in_text() -> List<Text> {
+  section = board().cut_text("\nNeeded again:\n").1 else ""
+  section.cut_text("\n\n").0.lines().map(line => copy line.trim().cut_text(" (").0).sorted()
+}
+
+fn needs_in_json(published: Board) -> List<Text> {
+  stations = published.needed_again.map(need => "{need.call} on {need.band}")
+  (stations + published.regions_needed_again.map(region => "region {region}")).sorted()
+}
+
+test "the score and the needs that are published and printed match a plain model" (steps: Steps)
+    with scenarios {
+  scenarios.run(main, autostart: false, () => {
+    write_file("logs/notes.txt", "")
+    var process = start_watching()
+    var logs: List<List<Sample>> = [[], [], []], ever_counted = Set<Text>()
+    for step in steps {
+      counted = counting(logs)
+      ever_counted.add_all(counted)
+      var already_printed = process.stdout().size
+      match step {
+        :append(operator, sample) => {
+          logs[operator].push(sample)
+          write_file("logs/{operator}.log", file_of_samples(logs[operator]))
+        }
+        :rewrite(operator, samples) => {
+          logs[operator] = samples
+          write_file("logs/{operator}.log", file_of_samples(samples) + "END-OF-LOG:\n")
+        }
+        :die_rewriting(operator, written) =>
+          write_file("logs/{operator}.log", file_of_samples(logs[operator]).first_bytes(written))
+        :remove(operator) => if read_file("logs/{operator}.log") is not none {
+          remove_file("logs/{operator}.log")
+        }
+        :lose_power => {
+          power_loss()
+          (process, already_printed) = (start_watching(), 0)
+        }
+      }
+
+      wait(2s)
+      published = json.decode<Board>(read_file("out/score.json") else "")
+      expect score() == model_score(logs) and published.score == model_score(logs)
+
+      needed = ever_counted.difference(counting(logs)).keys().sorted()
+      expect needs_in_text() == needed and needs_in_json(published) == needed
+
+      printed = process.stdout()[already_printed..]
+      expect printed.lines()
+          .filter_map(line => copy try line.strip_prefix("  NEEDED AGAIN: "))
+          .sorted()
+        == counted.difference(counting(logs)).keys().sorted()
+    }
+  })
+}
+
+test "a file that's never been read is forgotten when it goes" with scenarios {
+  with_logs(() => {
+    write_file("logs/cy.log/file", "")
+    _ = start_watching()
+    wait(10s)
+    expect board().contains("cy.log: it can't be read")
+    main_host().run_function(() => io.remove_tree("logs/cy.log"))
+    wait(10s)
+    expect board() == run_command("count logs").stdout
+  })
+}
+
+test "the accepted logs are saved again if the output folder is removed" with scenarios {
+  with_logs(() => {
+    _ = start_watching()
+    main_host().run_function(() => io.remove_tree("out"))
+    wait(10s)
+    power_loss()
+    write_file("logs/ann.log", "")
+    _ = start_watching()
+    expect score() == 12
   })
 }

@@ -27,19 +27,25 @@ pub fn file_of_samples(samples: [Sample]) -> Text {
   samples.map(sample => line(sample.short())).join("")
 }
 
-// The score by SPEC.md's words, with none of the program's code. The logs are in order of name.
-pub fn model_score(logs: [List<Sample>]) -> Int {
-  var worked = List<(Int, Bool)>(), regions = List<Int>()
+// What counts by SPEC.md's words, with none of the program's code: stations such as "K1A on 20m",
+// and regions such as "R1". The logs are in order of name.
+pub fn model_count(logs: [List<Sample>]) -> (List<Text>, List<Text>) {
+  var worked = List<Text>(), regions = List<Text>()
   for minute in 0..=2 {
     for log in logs {
       for sample in log {
-        slot = (sample.station, sample.is_on_40)
+        slot = "K{sample.station}A on {if sample.is_on_40 { 40 } else { 20 }}m"
         if sample.minute != minute or sample.is_struck or worked.has(slot) { continue }
         worked.push(slot)
-        regions.push_unique(sample.region)
+        regions.push_unique("R{sample.region}")
       }
     }
   }
 
+  (worked, regions)
+}
+
+pub fn model_score(logs: [List<Sample>]) -> Int {
+  (worked, regions) = model_count(logs)
   worked.size * regions.size
 }
