@@ -55,7 +55,9 @@ pub spec fn Board.shows(self, club: Club) -> Bool {
       any listed in @needed_again { listed.names(slot) }
     })
     and every listed in @needed_again {
-      any slot, _ in club.needed { listed.names(slot) }
+      any slot, lost in club.needed {
+        listed.names(slot) and listed.region == lost.contact.region and listed.was_in == lost.log
+      }
     }
 }
 

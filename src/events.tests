@@ -16,3 +16,9 @@ test "when events were lost, or the folder has gone, every log is looked at" {
   var events = Events.new("logs")
   expect events.note([change(:written, "a.log"), change(each(:events_lost, :watch_ended))]) == :all
 }
+
+test "a write is forgotten when the watch ends, since its close would never be seen" {
+  var events = Events.new("logs")
+  _ = events.note([change(:written, "a.log"), change(:watch_ended)])
+  expect not events.saw_unclosed_write("a.log")
+}

@@ -376,3 +376,28 @@ test "the accepted logs are saved again if the output folder is removed" with sc
     expect score() == 12
   })
 }
+
+test "a correction is printed even if the score stays, and a new header isn't" with scenarios {
+  with_logs(() => {
+    process = start_watching()
+    already_printed = process.stdout().size
+    for header in ["", "NAME: Bob\nEND-OF-LOG:\n"] {
+      write_file("logs/bob.log", file(["1201 20 K1A MA", "1206 40 K1A MA"]) + header)
+      wait(2s)
+    }
+
+    expect process.stdout()[already_printed..].replace("2027-01-09 ", "").lines() == [
+      "bob.log: edited, score 12 -> 12 (+0)",
+      "  corrected K1A on 40m (MA, 1203) to K1A on 40m (MA, 1206)",
+    ]
+  })
+}
+
+test "a folder of logs that's moved away is noticed with no poll" with scenarios {
+  with_logs(() => {
+    _ = start_watching("--poll 1h")
+    main_host().run_function(() => io.rename("logs", "elsewhere"))
+    wait(2s)
+    expect score() == 12 and board().contains("ann.log: its folder can't be read")
+  })
+}

@@ -86,6 +86,7 @@ test "a file that's being sorted another way isn't finished just because its old
   expect verdict([a, b, c], [c, b]) == :hold(:cut_short)
   expect verdict([a, b, c], [c, b, a]) == :rewrite
   expect verdict([a, b, c], [a, "1201 40 K3A PA"]) == :hold(:cut_short)
+  expect verdict([a, b, c], ["1204 40 K3B PA", a]) == :hold(:cut_short)
 }
 
 test "a clock that was an hour slow is corrected only when all of it is" {
