@@ -401,3 +401,15 @@ test "a folder of logs that's moved away is noticed with no poll" with scenarios
     expect score() == 12 and board().contains("ann.log: its folder can't be read")
   })
 }
+
+test "the logs are left alone, even if the board is published among them" with scenarios {
+  with_logs(() => {
+    ann = file(["X 1200 20 K1A MA", "oops", "1202 20 K2A NY"]) + "QSO: 14"
+    write_file("logs/ann.log", ann)
+    bob = read_file("logs/bob.log")
+    _ = start_command("watch logs logs")
+    wait(1m)
+    expect read_file("logs/score.txt") == run_command("count logs").stdout
+    expect read_file("logs/ann.log") == ann and read_file("logs/bob.log") == bob
+  })
+}

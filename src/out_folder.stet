@@ -19,6 +19,8 @@ pub Refusal is Shown {
 
 // The system releases the lock however this process ends, so it's never left stale.
 pub fn OutFolder.open(path: Path) -> OutFolder {
+  claim never uses files except [files.read, io.make_folders, io.lock]
+
   io.make_folders(path)
   lock = io.lock("{path}/", 0s) catch io.Error { reason: :busy, .. } { fail Refusal.in_use }
   identity = io.stat(path) else fail io.error(path, :missing)
@@ -63,6 +65,7 @@ pub fn OutFolder.publish(self, accepted: Club, shown: Board) {
     }
   }
 
+  claim never uses files except [io.save]
   claim if succeeds { io.save.calls.size == 4 and io.save never failed }
 
   io.save(@state_file(), bytes.encode(accepted.to_saved()))
