@@ -4,6 +4,7 @@
 - **What does a log look like?** SPEC.md doesn't say. We read Cabrillo, which contest programs already write, and take the last word of the received exchange as the region.
 - **Does a region count once, or once on each band?** Once for the whole contest. Every credited contact is worth one point, and the mode doesn't matter.
 - **What if a log's last contacts simply vanish?** That looks exactly like a rewrite that died halfway, so we keep them and tell the operator how to confirm the deletion.
+- **What if a rewrite dies, and its program logs on?** That can leave the very bytes of a deletion followed by new contacts, which is how a program that keeps its log open confirms an edit. We accept it, so rule 4 has that limit (README.md, "What can't be caught"). Asking for `END-OF-LOG:` after every such deletion would close most of it, but would hold those programs' logs until someone stepped in.
 
 ## Rules that must always hold
 1. The score always equals a fresh count of the accepted logs.
@@ -19,7 +20,7 @@
 - While an edit is held, contacts that are appended to that log wait with it.
 - A line that can't be read isn't counted. The first ten in each log are listed on the board.
 - An edit that loses or changes a contact and gains an unreadable line is held until that line is mended or deleted, or logging resumes. Unreadable lines are told apart by their text.
-- An edit that both deletes contacts and reorders the rest needs `END-OF-LOG:`, or a new contact.
+- An edit that both deletes contacts and reorders the rest needs `END-OF-LOG:`, or a new contact. So may one that deletes several lines of the log's last minute, or that changes the last contact and deletes a line just before it.
 - An `END-OF-LOG:` that has had contacts after it confirms nothing. It takes one more.
 - Case doesn't matter in calls or regions, zone 05 is zone 5, and K1AB/P is another station than K1AB.
 - A changed line is reported as a correction if it keeps its call or its minute, and otherwise as a removal and an addition.

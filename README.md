@@ -47,36 +47,75 @@ first, and then to the earlier line.
 An append counts as soon as its line is complete. Any other change is held, and the log's last
 accepted version stands, until the file has settled, ends with a whole line, and one of these is so:
 
-- No program has it open for writing, and it gets as far as its old last contact, or that contact's
-  correction. If the log ended with `END-OF-LOG:`, it has to do so again.
-- No program has it open for writing, and it ends with `END-OF-LOG:`. **This is how to confirm that
-  you meant to delete a log's last contacts,** since that looks just like a rewrite that died.
-- It has as many contacts as before, and a new one at its end. This lets a program keep its log open.
+1. No program has it open for writing, and it gets as far as its old last contact, or that contact's
+   correction, or still has every contact and isn't just the start of what it was. If the log ended
+   with `END-OF-LOG:`, it has to do so again.
+2. No program has it open for writing, and it ends with `END-OF-LOG:`. **This is how to confirm that
+   you meant to delete a log's last contacts,** since that looks just like a rewrite that died.
+3. It has as many contacts as before, and a new one at its end that's no older than the old last
+   one. This lets a program keep its log open.
 
-A log that's held, missing or unreadable gets a warning on the board, which says why.
+Contacts share minutes and calls, so a line that looks like the old last one may be an earlier line
+that was corrected or mended. Where the file could have stopped short in that way, it takes 2, or
+more contacts. An edit that loses or changes a contact and gains an unreadable line takes 3, until
+that line is mended or deleted. A log that's held, missing or unreadable gets a warning on the
+board, which says why.
 
-One case can't be caught: a writer that dies, or stalls where its open file can't be seen (as on a
-network disk), and leaves exactly the bytes of a finished edit. That takes a rewrite that overwrites
-in place, or that inserts or reorders lines. If the writer goes on, the contacts come back.
+### What can't be caught
+
+An unfinished file that has exactly the bytes of a finished edit is accepted, and the contacts that
+it lacks are withdrawn. They come back only if they're written again. There are two ways to get one:
+
+- **Any rewrite dies, and the program then appends to what's left.** The loss is accepted once the
+  log has as many contacts as before. So if a rewrite of three contacts dies after the first, and two
+  new ones are logged, the two that it lost are withdrawn. It can be accepted sooner, if a new
+  contact has the call or the minute of the old last one, or if `END-OF-LOG:` is appended. So when
+  the board says that a log may have been cut short, restore it before you log on.
+- **A rewrite that inserts or reorders lines, or overwrites in place, dies or stalls.** Changing both
+  a contact's call and its minute counts as inserting one. A stalled writer is caught by its open
+  file, unless what it has written meets 3, or that can't be seen: on a network disk, or in another
+  user's log if inotify missed the write, as it does one from before the watcher started.
 
 ## What's proved
 
-- The score is always that of a fresh count of the accepted logs, including after a restart.
+**The score and the needs**
+- The score is always that of a fresh count of the accepted logs.
 - Each station and band with a contact that isn't struck out is credited to exactly one such contact:
   the first by time, log name and line. The same logs can't give any other outcome.
 - Whatever has counted either still counts or is needed again, never both, and nothing else is needed.
-- No accepted contact is changed or withdrawn by a file that can't be read, hasn't settled or ends
-  inside a line. Nor is one by a file with fewer contacts that's open for writing, or that has no
+- Every board that's published has that score, and lists just the stations and regions that are
+  needed again. The report of a change names just those that it lost. The watcher never takes its
+  board for up to date after the club has changed. Writing these out as text and JSON is only tested.
+
+**Rewrites**
+- No accepted contact is changed or withdrawn by a file that can't be read, that ends inside a line,
+  or that was first seen as it is now less than the settling time ago.
+- Nor is one by a file with fewer contacts that may be open for writing, or that has no
   `END-OF-LOG:` and is just the start of the old version, or has lost that mark, or has no contact
   with the call or the minute of the old last one.
-- An append is always accepted, and a change to one log leaves the others alone.
+- A file only passes for closed if Linux said so before it was read, or couldn't say and inotify's
+  record has no unclosed write. Keeping that record is only tested.
+- A rewrite that keeps, corrects, mends or deletes each line in turn withdraws no contact that it has
+  yet to write, wherever it stops, unless it stops at an `END-OF-LOG:` beyond any that used to have
+  contacts after them. A correction here keeps the call or the minute. That holds with shared
+  minutes, repeated calls and doubled lines. It doesn't cover what's appended afterward, and placing
+  unreadable lines among the contacts is only tested.
+- An edit that loses or changes a contact and gains an unreadable line is held, unless it meets 3.
+- A new log or an append is always accepted, and a change to one log leaves the others alone.
 
-The proofs start from logs that have been read, and from what's known of their writers. These are
-only tested: reading Cabrillo, telling whether a file has settled or is open, the other reasons to
-hold an edit and that finished ones get through, saving and loading, and what's printed and
-published. The tests cut rewrites at every byte, cut the power, fill the disk, and run the built
-program against real writers that stall and die. With 200,000 contacts, it publishes a change in
-about half a second.
+**Saving**
+- What's saved reads back, and restores to the same logs, needs, credits and regions.
+- Loading gives what accepted.state holds, and starts afresh only if that file is missing.
+- accepted.state is saved, durably, before the board's files are, and a failure stops the rest.
 
-The logs are never written to: the runtime lets the program write only in OUT, where it saves just
-those four files.
+The proofs start from logs that have been parsed, and trust what Linux says of a file and the time.
+These are only tested: reading Cabrillo, when each file is looked at, the other reasons to hold an
+edit and that finished ones get through, warnings, worked.txt, the rest of what's printed, and that
+the disk keeps what's saved. The tests cut rewrites of busy logs at every byte, try one-line edits
+to them, compare the whole watcher with a plain model, cut the power, fill the disk, and run the
+built program against real writers that stall and die. With 200,000 contacts, it publishes a change
+in about half a second.
+
+The logs are never written to. The runtime checks that the program writes only in OUT, and the
+compiler that only the code which opens that folder and publishes in it writes at all. That the
+four files' names aren't logs' names, if OUT is LOGS, is only tested.

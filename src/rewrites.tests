@@ -37,8 +37,21 @@ test "a program that keeps its log open is believed once it logs another contact
   expect verdict([a, b, c], [a, c, d], :has_open) == :rewrite
 }
 
-test "logging on after a rewrite has died doesn't confirm what it lost" {
+test "one new contact after a rewrite has died doesn't confirm that two were lost" {
   expect verdict([a, b, c], [a, d]) == :hold(:cut_short)
+}
+
+// These two pin the limits that README.md gives. Each file is also that of a finished edit.
+test "what's appended after a rewrite has died can pass for a finished edit" {
+  expect verdict([a, b, c], [a, d, "1208 20 K5A OH"], each(:done, :has_open)) == :rewrite
+  expect verdict([a, b, c], [a, each("1204 20 K5A OH", "1208 20 K3A PA", end)]) == :rewrite
+}
+
+test "so can a rewrite that inserts, reorders or overwrites lines, and stops" {
+  expect verdict([a, b], [a, "1202 20 K5A OH"]) == :rewrite        // It's inserting that before b.
+  expect verdict([a, b], [a, c], :has_open) == :rewrite            // The same, out of time order.
+  expect verdict([a, b, c], [c]) == :rewrite                       // It's reversing the log.
+  expect verdict([a, b, c], [a, "1201 20 K5A OH", c]) == :rewrite  // b is overwritten in place.
 }
 
 test "an end mark that had contacts after it doesn't show that a file is complete" {
