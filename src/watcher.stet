@@ -27,6 +27,9 @@ unique type Watcher {
 
 // Only returns if it can't start, or is canceled.
 pub fn watch(logs: Path, out: Path, timing: Timing) {
+  // These two are where the claims on what the follower is told are made.
+  claim never uses Follower.see except [Watcher.look_at, Watcher.lose_folder]
+
   _ = LogFolder.open(logs).names()
   out_folder = OutFolder.open(out)
   follower = Follower.new(out_folder.load(), timing.settle)
@@ -59,8 +62,7 @@ fn Watcher.round(edit self, changed: Changed, print: Print) {
   @events.keep_watching() catch e { complaint = "can't use inotify, so only polling: {e}" }
   @look(changed) catch e {
     complaint = "can't read the logs: {e}"
-    sight = follower.Sight.unreadable(kept("its folder can't be read"))
-    for name in @follower.names() { _ = @follower.see(name, sight, true, Clock.monotonic()) }
+    @lose_folder()
   }
 
   @publish() catch e { complaint = "can't publish: {e}" }
@@ -115,6 +117,13 @@ fn Watcher.look_at(edit self, folder: LogFolder, name: Text) {
   report = @follower.see(name, sight, may_be_open, Clock.monotonic()) else return
   @is_stale = true
   if report.is_news() { @news.add(report.to_text()) }
+}
+
+fn Watcher.lose_folder(edit self) {
+  claim before Follower.see(_, _, sight, _, _) { sight is :unreadable(_) }
+
+  sight = follower.Sight.unreadable(kept("its folder can't be read"))
+  for name in @follower.names() { _ = @follower.see(name, sight, true, Clock.monotonic()) }
 }
 
 fn kept(problem: Str) -> Text { "{problem}, so any contacts that were accepted still stand" }
