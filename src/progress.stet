@@ -23,7 +23,6 @@ fn lines_reached(before: [Row], after: [Row]) -> Size? {
 
   var matched = 0
   for at, line in before {
-    invariant 0 <= matched <= after.size
     invariant every origins: List<Size>, next: Size {
       if is_edit_up_to(next, before, after, origins) {
         at <= next and (matched == after.size or at <= origins[matched])

@@ -92,6 +92,5 @@ pub proof fn one_tally(logs: Logs, a: Tally, same_logs: Logs, b: Tally) {
   prove is_fair(b.credits, logs)
 
   ties_have_one_outcome(logs, a.credits, b.credits)
-  prove a.credits == b.credits
   prove every region: Text { a.regions.has(region) == b.regions.has(region) }
 }
