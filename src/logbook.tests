@@ -42,3 +42,7 @@ test "each unreadable line has its place among the contacts" {
   expect log.rows() == [none, log.contacts[0], none, none, log.contacts[1], none]
   expect log.bad_lines.map(bad => bad.text.utf8_lossy()) == ["one", "two", "three", "four"]
 }
+
+test "a contact that's appended to an end mark with no line break is counted" {
+  expect parse("{first}END-OF-LOG:{struck}") == parse("{first}END-OF-LOG:\n{struck}")
+}
