@@ -46,3 +46,12 @@ test "each unreadable line has its place among the contacts" {
 test "a contact that's appended to an end mark with no line break is counted" {
   expect parse("{first}END-OF-LOG:{struck}") == parse("{first}END-OF-LOG:\n{struck}")
 }
+
+test "wherever a file stops, a contact that's appended to it is read or warned of" {
+  file =
+    "START-OF-LOG: 3.0\r\nCATEGORY-BAND: ALL\nSOAPBOX: \nX-RIG: K3\n{first}{struck}END-OF-LOG:\n"
+  appended = "{each("QSO", "qso", "X-QSO")}: 3525 CW 2027-01-09 1500 W1AW 599 CT N1NEW 599 ME\n"
+  log = parse(file.first_bytes(each(0..=file.size)) + appended)
+  expect log.contacts.any(contact => contact.slot.call == "N1NEW")
+    or log.bad_lines.any(bad => bad.text.contains("N1NEW"))
+}
