@@ -36,6 +36,7 @@ pub table Problem | message: Str {
   bad_time        | "the date and time should look like 2027-01-09 1405"
   bad_call        | "a call has letters and digits, and may have slashes"
   bad_region      | "a region has only letters and digits"
+  joined          | "a contact has been joined to a header. Put a line break before it"
 }
 
 pub fn Slot.describe(self) -> Text { "{@call} on {@band.label}" }

@@ -46,6 +46,7 @@ const header_tags: List<Text> = [
 ]
 
 const header_prefixes: List<Text> = ["CATEGORY", "ADDRESS", "X-"]
+const end_mark = "END-OF-LOG:"
 const byte_order_mark = "\u{feff}"
 
 // A last line with no line break isn't read as a contact, since the rest of it may still be coming.
@@ -53,10 +54,16 @@ pub fn parse(file: [u8]) -> Logbook {
   lines = (file.strip_prefix(byte_order_mark) else file).split('\n').list()
   var log = Logbook {}
   for index, untrimmed in lines {
-    line = untrimmed.trim()
-    if index == lines.size - 1 and not line.equals_no_case_ascii("END-OF-LOG:") {
+    var line = untrimmed.trim()
+    if index == lines.size - 1 and not line.equals_no_case_ascii(end_mark) {
       log.has_partial_line = not line.is_empty()
       break
+    }
+
+    // An end mark needs no line break, so the next contact may be appended to its line.
+    if line.first_items(end_mark.size).equals_no_case_ascii(end_mark) and ends_with_contact(line) {
+      log.final_end_marks += 1
+      line = line[end_mark.size..].trim()
     }
 
     parsed = parse_line(line) catch problem {
@@ -82,12 +89,21 @@ fn parse_line(line: [u8]) -> Line {
   if line.is_empty() or line.starts_with("#") { return :other }
   (before_colon, some(rest)) = line.cut(':') else fail Problem.unknown_tag
   tag = before_colon.utf8_lossy().upper_ascii()
-  match tag {
-    "QSO" => :qso(contact.parse(rest, false))
-    "X-QSO" => :qso(contact.parse(rest, true))
+  header: Line = match tag {
+    "QSO" => return :qso(contact.parse(rest, false))
+    "X-QSO" => return :qso(contact.parse(rest, true))
     "END-OF-LOG" => :end_mark
     else => if is_header(tag) { :other } else { fail Problem.unknown_tag }
   }
+
+  if ends_with_contact(line) { fail Problem.joined }
+  header
+}
+
+fn ends_with_contact(line: [u8]) -> Bool {
+  (start, some(rest)) = line.cut_last(':') else return false
+  _ = contact.parse(rest, false) catch _ { return false }
+  start.last_items(3).equals_no_case_ascii("QSO")
 }
 
 fn is_header(tag: Str) -> Bool {

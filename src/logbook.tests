@@ -55,3 +55,8 @@ test "wherever a file stops, a contact that's appended to it is read or warned o
   expect log.contacts.any(contact => contact.slot.call == "N1NEW")
     or log.bad_lines.any(bad => bad.text.contains("N1NEW"))
 }
+
+test "a header may talk of contacts, and one can be commented out" {
+  expect parse("SOAPBOX: best QSO: DL1AB\n# {first}END-OF-LOG: 73\n")
+    == Logbook { final_end_marks: 1 }
+}
