@@ -59,6 +59,10 @@ test "an end mark that had contacts after it doesn't show that a file is complet
   expect verdict([a, end, b], [a, end, end]) == :rewrite
 }
 
+test "an edit can drop an old end mark and keep the last one" {
+  expect verdict([a, end, b, end], ["X {a}", b, end]) == :rewrite
+}
+
 test "a log that ended with a mark isn't finished without one" {
   expect verdict([a, b, c, end], [a, c]) == :hold(:cut_short)
   expect verdict([a, b, c, end], [a, c, end]) == :rewrite
