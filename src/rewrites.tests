@@ -63,6 +63,29 @@ test "an edit can drop an old end mark and keep the last one" {
   expect verdict([a, end, b, end], ["X {a}", b, end]) == :rewrite
 }
 
+type Marks = [Bool; 4]
+
+// A mark may come before each of three lines, and after the last.
+fn with_marks(lines: [Str; 3], marks: Marks) -> Logbook {
+  var marked = List<Str>()
+  for at, has_mark in marks {
+    if has_mark { marked.push(end) }
+    if at < lines.size { marked.push(lines[at]) }
+  }
+
+  log_of(marked)
+}
+
+fn each_marks() -> Marks {
+  [each(false, true), each(false, true), each(false, true), each(false, true)]
+}
+
+test "wherever a log's end marks are, a strike is only held if the last one has gone" {
+  (was, now) = (each_marks(), each_marks())
+  expected: Verdict = if was[3] and not now[3] { :hold(:cut_short) } else { :rewrite }
+  expect judge(with_marks([a, b, c], was), with_marks([a, "X {b}", c], now), :done) == expected
+}
+
 test "a log that ended with a mark isn't finished without one" {
   expect verdict([a, b, c, end], [a, c]) == :hold(:cut_short)
   expect verdict([a, b, c, end], [a, c, end]) == :rewrite
