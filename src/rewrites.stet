@@ -61,7 +61,7 @@ pub fn judge(accepted: Logbook, found: Logbook, writer: Writer) -> Verdict {
   if has_new_end_mark(accepted, found) { return :rewrite }
 
   // A log that ended with a mark is expected to do so again.
-  if accepted.final_end_marks == 0
+  if (accepted.final_end_marks == 0 or found.final_end_marks > 0)
       and not starts_with(accepted, found)
       and not may_be_cut
       and (reaches_old_end(accepted, found, comparison) or has_every_contact(accepted, found)) {
