@@ -37,6 +37,11 @@ test "a program that keeps its log open is believed once it logs another contact
   expect verdict([a, b, c], [a, c, d], :has_open) == :rewrite
 }
 
+test "a writer that stalls after inserting contacts in the last minute withdraws nothing" {
+  // It has yet to write b.
+  expect verdict([a, b], [a, "1202 20 K8A OH", "1202 20 K9A OH"], :has_open) == :hold(:still_open)
+}
+
 test "one new contact after a rewrite has died doesn't confirm that two were lost" {
   expect verdict([a, b, c], [a, d]) == :hold(:cut_short)
 }
