@@ -71,6 +71,25 @@ pub fn judge(accepted: Logbook, found: Logbook, writer: Writer) -> Verdict {
   :hold(if found.final_end_marks > 0 { :old_end_mark } else { :cut_short })
 }
 
+// Wherever a program that keeps its log open and in time order stalls, and whatever it has inserted
+// or changed, what it has written has a line for each station and band that it's going to keep.
+pub proof fn stalling_withdraws_nothing(accepted: Logbook, found: Logbook, to_come: [Contact]) {
+  require is_in_time_order(accepted.contacts), is_in_time_order(found.contacts + to_come)
+  claim if judge(accepted, found, :has_open) is not :hold(_) {
+    every kept in to_come {
+      if accepted.contacts.has(kept) {
+        any written in found.contacts { written.slot == kept.slot }
+      }
+    }
+  }
+}
+
+spec fn is_in_time_order(contacts: [Contact]) -> Bool {
+  every later, contact in contacts {
+    every earlier in 0..later { contacts[earlier].time <= contact.time }
+  }
+}
+
 // Every accepted contact is still there, unchanged and in its place.
 pub spec fn only_adds(accepted: Logbook, found: Logbook) -> Bool {
   accepted.contacts.size <= found.contacts.size
