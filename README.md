@@ -52,7 +52,7 @@ accepted version stands, until the file has settled, ends with a whole line, and
    with `END-OF-LOG:`, it has to do so again.
 2. No program has it open for writing, and it ends with `END-OF-LOG:`. **This is how to confirm that
    you meant to delete a log's last contacts,** since that looks just like a rewrite that died.
-3. It has as many contacts as before, and a new one at its end that's no older than the old last
+3. It has as many contacts as before, and a new one at its end that's later than the old last
    one. This lets a program keep its log open.
 
 Contacts share minutes and calls, so a line that looks like the old last one may be an earlier line

@@ -140,7 +140,7 @@ spec fn ends_with_new_contact(accepted: Logbook, found: Logbook) -> Bool {
   found.contacts.size >= accepted.contacts.size
     and accepted.contacts.last() is some(old_last)
     and found.contacts.last() is some(new_last)
-    and new_last.time >= old_last.time
+    and new_last.time > old_last.time
     and not accepted.contacts.has(new_last)
 }
 
@@ -148,13 +148,14 @@ pub fn starts_with(log: Logbook, start: Logbook) -> Bool {
   start.contacts.size <= log.contacts.size and log.contacts[..start.contacts.size] == start.contacts
 }
 
-// The log is as long as it was, and ends with a new contact that's no older than its old last one.
+// The log is as long as it was, and ends with a new contact that's later than its old last one.
+// One from the same minute may have been inserted before the last lines.
 fn has_resumed_logging(accepted: Logbook, found: Logbook, comparison: Comparison) -> Bool {
   old_last = accepted.contacts.last() else return false
   new_last = found.contacts.last() else return false
   found.contacts.size >= accepted.contacts.size
     and comparison.added.last() == found.contacts.size - 1
-    and new_last.time >= old_last.time
+    and new_last.time > old_last.time
     and not accepted.contacts.has(new_last)
 }
 
