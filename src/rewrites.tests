@@ -37,6 +37,10 @@ test "a program that keeps its log open is believed once it logs another contact
   expect verdict([a, b, c], [a, c, d], :has_open) == :rewrite
 }
 
+test "a program that keeps its log open can set back the time of its last contact" {
+  expect verdict([a, b, "2304 40 K3A PA"], [a, b, c, d], :has_open) == :rewrite
+}
+
 test "a writer that stalls after inserting contacts in the last minute withdraws nothing" {
   // It has yet to write b.
   expect verdict([a, b], [a, "1202 20 K8A OH", "1202 20 K9A OH"], :has_open) == :hold(:still_open)
