@@ -41,6 +41,25 @@ test "a program that keeps its log open can set back the time of its last contac
   expect verdict([a, b, "2304 40 K3A PA"], [a, b, c, d], :has_open) == :rewrite
 }
 
+type Fix = strike | region | time | call
+
+test "whatever a log's times were, a correction in an open file is believed at the next contact" {
+  var lines = List<Text>()
+  for n in 0..3 { lines.push("{each("1100", "1200", "2300")} 20 K{n}A MA") }
+  accepted = log_of(lines.map(line => line[..]))
+
+  at = each(0..3)
+  lines[at] = match each(Fix.all) {
+    :strike => "X {lines[at]}"
+    :region => lines[at].replace("MA", "ME")
+    :time => "1130 20 K{at}A MA"
+    :call => lines[at].replace("K", "N")
+  }
+
+  lines.push("1201 20 K9A OH")
+  expect judge(accepted, log_of(lines.map(line => line[..])), :has_open) == :rewrite
+}
+
 test "a writer that stalls after inserting contacts in the last minute withdraws nothing" {
   // It has yet to write b.
   expect verdict([a, b], [a, "1202 20 K8A OH", "1202 20 K9A OH"], :has_open) == :hold(:still_open)
