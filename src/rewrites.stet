@@ -75,8 +75,8 @@ pub fn judge(accepted: Logbook, found: Logbook, writer: Writer) -> Verdict {
 // or changed, what it has written has a line for each station and band that it's going to keep.
 pub proof fn stalling_withdraws_nothing(accepted: Logbook, found: Logbook, to_come: [Contact]) {
   require is_in_time_order(accepted.contacts), is_in_time_order(found.contacts + to_come)
-  claim if judge(accepted, found, :has_open) is not :hold(_) {
-    every kept in to_come {
+  claim if judge(accepted, found, :has_open) returns verdict {
+    verdict is :hold(_) or every kept in to_come {
       if accepted.contacts.has(kept) {
         any written in found.contacts { written.slot == kept.slot }
       }
@@ -148,15 +148,27 @@ pub fn starts_with(log: Logbook, start: Logbook) -> Bool {
   start.contacts.size <= log.contacts.size and log.contacts[..start.contacts.size] == start.contacts
 }
 
-// The log is as long as it was, and ends with a new contact that's later than its old last one.
-// One from the same minute may have been inserted before the last lines.
+// The log is as long as it was, and ends with a new contact that comes after all the old ones. If
+// it's no later than the old last one, it may have been inserted, or that one's time may be wrong.
 fn has_resumed_logging(accepted: Logbook, found: Logbook, comparison: Comparison) -> Bool {
   old_last = accepted.contacts.last() else return false
   new_last = found.contacts.last() else return false
   found.contacts.size >= accepted.contacts.size
     and comparison.added.last() == found.contacts.size - 1
-    and new_last.time > old_last.time
     and not accepted.contacts.has(new_last)
+    and (new_last.time > old_last.time
+      or reaches_old_end(accepted, found, comparison)
+        and has_written_all_since(new_last.time, accepted, found, comparison.fates)
+        and not has_new_bad_line(accepted, found))
+}
+
+// A line with another call or band may be an inserted contact, unless it's out of time order.
+fn has_written_all_since(time: Moment, accepted: Logbook, found: Logbook, fates: [Fate]) -> Bool {
+  every index, was in accepted.contacts {
+    was.time < time
+      or fates[index] is :kept(at) | :corrected(at)
+        and (found.contacts[at].slot == was.slot or found.contacts[at].time > time)
+  }
 }
 
 fn has_new_bad_line(accepted: Logbook, found: Logbook) -> Bool {
