@@ -69,6 +69,10 @@ test "one new contact after a rewrite has died doesn't confirm that two were los
   expect verdict([a, b, c], [a, d]) == :hold(:cut_short)
 }
 
+test "nor does one that has the call or the minute of the old last contact" {
+  expect verdict([a, b, c], [a, each("1204 20 K5A OH", "1208 20 K3A PA")]) == :hold(:cut_short)
+}
+
 // These two pin the limits that README.md gives. Each file is also that of a finished edit.
 test "what's appended after a rewrite has died can pass for a finished edit" {
   expect verdict([a, b, c], [a, d, "1208 20 K5A OH"], each(:done, :has_open)) == :rewrite
