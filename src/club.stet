@@ -4,7 +4,9 @@ import ./contact { Slot }
 import ./logbook { Logbook }
 import ./progress { is_cut_rewrite }
 import ./report { Report }
-import ./rewrites { Hold, Writer, adds_end_mark, looks_damaged, looks_unfinished, only_adds }
+import ./rewrites {
+  Hold, Writer, adds_end_mark, is_logged_after_cut, looks_damaged, looks_unfinished, only_adds,
+}
 import ./score { Entry, Logs, Tally }
 
 pub type Club {
@@ -97,6 +99,11 @@ pub fn Club.offer(edit self, name: Text, found: Logbook, writer: Writer) -> Outc
   // turn withdraws no contact that it has yet to write.
   claim if (old @logs).get(name) is some(was) and is_cut_rewrite(was.rows(), found.rows()) {
     adds_end_mark(was, found) or @logs.get(name) is some(now) and only_adds(was, now)
+  }
+
+  // Nor does it once its program has logged on, for as long as the log is shorter than it was.
+  claim if (old @logs).get(name) is some(was) and is_logged_after_cut(was, found) {
+    result is :held(_)
   }
 
   // A contact whose line has been broken isn't taken for a deleted or corrected one.

@@ -53,6 +53,15 @@ pub spec fn is_cut_rewrite(before: [Row], after: [Row]) -> Bool {
   }
 }
 
+// The same, and then its program has logged any number of new contacts.
+pub spec fn is_cut_then_logged(before: [Row], after: [Row]) -> Bool {
+  any cut in 0..=after.size {
+    is_cut_rewrite(before, after[..cut]) and every at in cut..after.size {
+      after[at] is some(contact) and not contact.is_struck and not before.has(after[at])
+    }
+  }
+}
+
 // `origins` says which old line each new one came from. They're in order, and all before `next`.
 spec fn is_edit_up_to(next: Size, before: [Row], after: [Row], origins: [Size]) -> Bool {
   next <= before.size

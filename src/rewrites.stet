@@ -34,6 +34,8 @@ pub fn judge(accepted: Logbook, found: Logbook, writer: Writer) -> Verdict {
     result is not :rewrite
   }
 
+  claim if is_logged_after_cut(accepted, found) { result is not :rewrite }
+
   // A finished rewrite that's marked as such is never refused.
   claim if writer is :done and not found.has_partial_line and not gains_bad_line(accepted, found) {
     if found.final_end_marks > 0 and found.inner_end_marks >= accepted.inner_end_marks {
@@ -119,6 +121,13 @@ spec fn lacks_ending(accepted: Logbook, found: Logbook) -> Bool {
 pub spec fn adds_end_mark(accepted: Logbook, found: Logbook) -> Bool {
   found.final_end_marks > 0
     and found.inner_end_marks + found.final_end_marks > accepted.inner_end_marks
+}
+
+// A rewrite has stopped short, and the contacts that were logged since don't yet fill the gap.
+pub spec fn is_logged_after_cut(accepted: Logbook, found: Logbook) -> Bool {
+  progress.is_cut_then_logged(accepted.rows(), found.rows())
+    and found.contacts.size < accepted.contacts.size
+    and not adds_end_mark(accepted, found)
 }
 
 // A contact is gone or changed and there's a new unreadable line, and logging hasn't resumed.
