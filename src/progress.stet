@@ -14,6 +14,38 @@ pub fn may_be_cut(before: [Row], after: [Row]) -> Bool {
   before[reached..].any(line => line is not none and not written.has(line))
 }
 
+// The same, if the last lines may be new contacts that were logged after the rewrite had died.
+pub fn may_be_cut_then_logged(before: [Row], after: [Row]) -> Bool {
+  claim if is_cut_rewrite(before, after) or is_cut_then_logged(before, after) { result }
+
+  known = Set.of(before)
+  var cut = after.size
+  while cut > 0 and after[cut - 1] is some(last) and not last.is_struck and not known.has(last) {
+    cut -= 1
+  }
+
+  prove after[..after.size] == after
+  prove every later in cut..=after.size {
+    if is_cut_rewrite(before, after[..later]) { is_cut_rewrite(before, after[..cut]) }
+  } by {
+    cut_earlier(before, after[..later], cut)
+  }
+
+  may_be_cut(before, after[..cut])
+}
+
+// The start of a rewrite that's been cut is one too.
+proof fn cut_earlier(before: [Row], after: [Row], cut: Size) {
+  require cut <= after.size
+  claim if is_cut_rewrite(before, after) { is_cut_rewrite(before, after[..cut]) }
+
+  prove every origins: List<Size>, next: Size {
+    if is_edit_up_to(next, before, after, origins) {
+      is_edit_up_to(next, before, after[..cut], origins[..cut])
+    }
+  }
+}
+
 // The fewest old lines that can be edited to give `after`, or none if no number of them can.
 fn lines_reached(before: [Row], after: [Row]) -> Size? {
   claim if result is some(reached) { reached <= before.size }

@@ -47,9 +47,16 @@ pub fn judge(accepted: Logbook, found: Logbook, writer: Writer) -> Verdict {
   if writer is :active { return :hold(:unsettled) }
   if found.has_partial_line { return :hold(:partial_line) }
 
-  // Some programs never close their log, so this is the only sign that they'll ever give.
+  // A new contact can look like a correction of the old last one, so it isn't believed in a log
+  // that's shorter than it was.
   comparison = changes.compare(accepted.contacts, found.contacts)
-  may_be_cut = progress.may_be_cut(accepted.rows(), found.rows())
+  may_be_cut = if found.contacts.size < accepted.contacts.size {
+    progress.may_be_cut_then_logged(accepted.rows(), found.rows())
+  } else {
+    progress.may_be_cut(accepted.rows(), found.rows())
+  }
+
+  // Some programs never close their log, so this is the only sign that they'll ever give.
   if not may_be_cut and has_resumed_logging(accepted, found, comparison) { return :rewrite }
 
   // Even an end mark may be left over from the old version, if that's being overwritten in place.

@@ -21,7 +21,12 @@ test "an append is accepted at once, and a rewrite when its writer is done" {
 test "the last contact can be corrected or struck out" {
   expect verdict([a, b], [a, "1202 20 K2B NJ"]) == :rewrite
   expect verdict([a], ["X {a}"]) == :rewrite
-  expect verdict([a, b, c], [a, "1204 40 K3B PA"]) == :rewrite
+  expect verdict([a, b, c], [a, "X {c}"]) == :rewrite
+}
+
+test "correcting the last contact along with a deletion takes an end mark, or a newer contact" {
+  expect verdict([a, b, c], [a, "1204 40 K3B PA"]) == :hold(:cut_short)
+  expect verdict([a, b, c], [a, "1204 40 K3B PA", each(end, d)]) == :rewrite
 }
 
 test "deleting the last contact takes an end mark, or a newer contact" {
@@ -76,7 +81,7 @@ test "nor does one that has the call or the minute of the old last contact" {
 // These two pin the limits that README.md gives. Each file is also that of a finished edit.
 test "what's appended after a rewrite has died can pass for a finished edit" {
   expect verdict([a, b, c], [a, d, "1208 20 K5A OH"], each(:done, :has_open)) == :rewrite
-  expect verdict([a, b, c], [a, each("1204 20 K5A OH", "1208 20 K3A PA", end)]) == :rewrite
+  expect verdict([a, b, c], [a, each(c, end)]) == :rewrite
 }
 
 test "so can a rewrite that inserts, reorders or overwrites lines, and stops" {
@@ -190,7 +195,8 @@ test "a rewrite is held wherever it's cut, and accepted when it's whole" {
     after.append(edited(edit_, n))
   }
 
-  if edits[3] is :delete { after.push(end) }
+  is_last_corrected = edits[3] is :fix_call | :fix_region | :fix_time
+  if edits[3] is :delete or is_last_corrected and after.size < before.size { after.push(end) }
   accepted = log_of(before.map(line => line[..]))
   whole = file(after.map(line => line[..]))
   expect judge(accepted, logbook.parse(whole), :done) is not :hold(_)
@@ -259,7 +265,9 @@ test "a line that's corrected to match the last one isn't taken for the log's en
   // The whole rewrites would have gone on to b, and then to the last line.
   expect verdict([a, b, "X {a}"], ["X {a}"]) == :hold(:cut_short)
   expect verdict([a, b, "1200 40 K1A MA"], ["1200 40 K1A MA"]) == :hold(:cut_short)
-  expect verdict([a, b, "1200 40 K1A MA"], ["1200 40 K1A MA", each(end, d)]) == :rewrite
+  expect verdict([a, b, "1200 40 K1A MA"], ["1200 40 K1A MA", d]) == :hold(:cut_short)
+  expect verdict([a, b, "1200 40 K1A MA"], ["1200 40 K1A MA", end]) == :rewrite
+  expect verdict([a, b, "1200 40 K1A MA"], ["1200 40 K1A MA", c, d]) == :rewrite
 }
 
 test "a mended line isn't taken for the last contact's correction, or for a new contact" {
