@@ -50,3 +50,11 @@ test "a contact that's only moved or retimed keeps its credit" {
       "  corrected K3A on 20m (ME, 1204) to K3A on 20m (ME, 1205)",
     ]
 }
+
+test "a line that's logged twice is a duplicate the second time" {
+  expect printed(["1202 20 K2A ME"], ["1202 20 K2A ME", "1202 20 K2A ME"]) == [
+    "ann: appended, score 2 -> 2 (+0)",
+    "  added K2A on 20m (ME, 1202)",
+    "  duplicate: K2A on 20m is credited to ann (1202)",
+  ]
+}
