@@ -1,4 +1,5 @@
-import ./samples { log_of }
+import ./logbook
+import ./samples { Sample, file_of_samples, log_of }
 
 // What's printed when Ann's log changes, and Bob's doesn't.
 fn printed(was: [Str], now: [Str]) -> List<Text> {
@@ -57,4 +58,18 @@ test "a line that's logged twice is a duplicate the second time" {
     "  added K2A on 20m (ME, 1202)",
     "  duplicate: K2A on 20m is credited to ann (1202)",
   ]
+}
+
+test "each appended contact is struck out, credited or reported as a duplicate" (
+  start: List<Sample>,
+  more: List<Sample>,
+) {
+  was = logbook.parse(file_of_samples(start))
+  now = logbook.parse(file_of_samples(start + more))
+  after = score.count(Map.of_pairs([("ann", now)]))
+  report = Report.new("ann", was, now, score.count(Map.of_pairs([("ann", was)])), after)
+
+  credited = after.credits.count((_, credit) => credit.position >= start.size)
+  expect report.effects.count(effect => effect is :duplicate(_))
+    == more.count(sample => not sample.is_struck) - credited
 }
