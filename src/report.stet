@@ -34,7 +34,7 @@ pub fn Report.new(log: Str, was: Logbook?, now: Logbook, before: Tally, after: T
     edits = changes.between(earlier.contacts, now.contacts)
   }
 
-  effects = duplicates(log, edits, after)
+  effects = duplicates(log, was?.contacts else [], edits, after)
     + credit_effects(log, edits, before, after)
     + region_effects(before, after)
   Report { log, kind, changes: edits, effects, old_score: before.score(), new_score: after.score() }
@@ -54,10 +54,10 @@ pub spec fn Report.announces(self, before: Tally, after: Tally) -> Bool {
     }
 }
 
-fn duplicates(log: Str, edits: [Change], after: Tally) -> List<Effect> {
+fn duplicates(log: Str, earlier: [Contact], edits: [Change], after: Tally) -> List<Effect> {
   claim every effect in result { effect is :duplicate(_) }
 
-  var effects = List<Effect>()
+  var effects = List<Effect>(), seen = Set.of(earlier)
   for change in edits {
     contact = match change {
       :added(fresh) | :corrected(_, fresh) => fresh
@@ -66,7 +66,9 @@ fn duplicates(log: Str, edits: [Change], after: Tally) -> List<Effect> {
 
     if contact.is_struck { continue }
     holder = after.credits[contact.slot]
-    if holder.log != log or holder.contact != contact { effects.push(:duplicate(holder)) }
+    is_credited = holder.log == log and holder.contact == contact and not seen.has(contact)
+    if not is_credited { effects.push(:duplicate(holder)) }
+    seen.add(contact)
   }
 
   effects
