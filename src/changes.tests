@@ -25,6 +25,11 @@ test "a correction keeps either the call or the minute" {
   expect described([a], [b]) == ["removed K1A on 20m (MA, 1200)", "added K2A on 20m (NY, 1201)"]
 }
 
+test "a strike isn't taken for the correction of a deleted line with the same call" {
+  expect described([a, b, "1202 40 K1A MA"], [b, "X 1202 40 K1A MA"])
+    == ["removed K1A on 20m (MA, 1200)", "struck out K1A on 40m (MA, 1202)"]
+}
+
 test "moving a line changes nothing" { expect described([a, b, c], [c, a, b]).is_empty() }
 
 test "of two lines that are alike, the later is the one that's missing" {
