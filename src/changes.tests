@@ -54,3 +54,32 @@ test "the changes turn the old contacts into the new" (first: List<Sample>, seco
   expect contacts.map(contact => with_mark(contact)).sorted()
     == wanted.map(contact => with_mark(contact)).sorted()
 }
+
+type Edit = keep | delete | toggle_strike | fix_region
+
+test "any mix of deletions, strikes and new regions is reported as it was made" (
+  lines: List<(Sample, Edit)>,
+) {
+  var before = List<Contact>(), after = List<Contact>(), made = List<Change>()
+  for (sample, edit_) in lines {
+    was = log_of([sample.short()]).contacts[0]
+
+    // Nothing tells two lines with the same call, band and minute apart once they're edited.
+    if before.any(other => other.slot == was.slot and other.time == was.time) { continue }
+    before.push(was)
+    now = match edit_ {
+      :keep => copy was
+      :toggle_strike => Contact { ..was, is_struck: not was.is_struck }
+      :fix_region => Contact { ..was, region: "XX" }
+      :delete => {
+        made.push(:removed(was))
+        continue
+      }
+    }
+
+    after.push(now)
+    if now != was { made.push(:corrected(was, now)) }
+  }
+
+  expect between(before, after) == made
+}
