@@ -1,6 +1,6 @@
 // How one version of a log's contacts became the next. Lines have no ids, so they're matched by
 // what they say.
-import ./contact { Contact }
+import ./contact { Contact, Slot }
 
 // What became of a contact, with its position in the new version.
 pub type Fate = kept(Size) | corrected(Size) | removed
@@ -11,8 +11,9 @@ pub data Comparison { fates: List<Fate>, added: List<Size> }
 
 pub type Change = added(Contact) | corrected(before: Contact, after: Contact) | removed(Contact)
 
-// A correction is a new line with the call or the minute of one that's gone. Earlier contacts are
-// matched first, so that if a file is cut short, it's the last ones that are found to be missing.
+// A correction is a new line with the call or the minute of one that's gone. Closer likenesses are
+// matched first. Among equal ones, earlier contacts are, so that if a file is cut short, it's the
+// last ones that are found to be missing.
 pub fn compare(before: [Contact], after: [Contact]) -> Comparison {
   claim result.fates.size == before.size
   claim every index, fate in result.fates { is_possible(before[index], fate, after) }
@@ -25,6 +26,17 @@ pub fn compare(before: [Contact], after: [Contact]) -> Comparison {
     at = first_unmatched(edit positions, :contents(contact), is_matched) else continue
     is_matched[at] = true
     fates[index] = :kept(at)
+  }
+
+  for index, contact in before {
+    invariant every i, fate in fates { is_possible(before[i], fate, after) }
+    invariant is_index(positions, after)
+
+    if fates[index] is not :removed { continue }
+    clue = Clue.slot_at(contact.slot, contact.time)
+    at = first_unmatched(edit positions, clue, is_matched) else continue
+    is_matched[at] = true
+    fates[index] = :corrected(at)
   }
 
   for index, contact in before {
@@ -60,7 +72,7 @@ pub spec fn is_possible(was: Contact, fate: Fate, after: [Contact]) -> Bool {
 }
 
 // What a contact can be looked up by.
-type Clue = contents(Contact) | call(Text) | time(Moment)
+type Clue = contents(Contact) | slot_at(Slot, Moment) | call(Text) | time(Moment)
 
 // Each list runs from the last position to the first, so that matched ones are cheap to drop.
 type Positions = Map<Clue, List<Size>>
@@ -68,6 +80,7 @@ type Positions = Map<Clue, List<Size>>
 spec fn fits(clue: Clue, contact: Contact) -> Bool {
   match clue {
     :contents(whole) => contact == whole
+    :slot_at(slot, time) => contact.slot == slot and contact.time == time
     :call(call) => contact.slot.call == call
     :time(time) => contact.time == time
   }
@@ -85,6 +98,7 @@ fn positions_by_clue(contacts: [Contact]) -> Positions {
   var positions = Positions()
   for at, contact in reverse contacts {
     positions.get_or_insert(:contents(contact), []).push(at)
+    positions.get_or_insert(:slot_at(contact.slot, contact.time), []).push(at)
     positions.get_or_insert(:call(contact.slot.call), []).push(at)
     positions.get_or_insert(:time(contact.time), []).push(at)
   }

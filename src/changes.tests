@@ -35,7 +35,7 @@ test "moving a line changes nothing" { expect described([a, b, c], [c, a, b]).is
 test "of two lines that are alike, the later is the one that's missing" {
   expect compare(log_of([a, b, a]).contacts, log_of([a]).contacts).fates
     == [:kept(0), :removed, :removed]
-  expect compare(log_of([a, "1200 20 K2A MA"]).contacts, log_of(["1200 20 K2A ME"]).contacts).fates
+  expect compare(log_of([a, "1200 20 K2A MA"]).contacts, log_of(["1200 20 K3A ME"]).contacts).fates
     == [:corrected(0), :removed]
 }
 

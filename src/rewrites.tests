@@ -270,6 +270,12 @@ test "a line that's corrected to match the last one isn't taken for the log's en
   expect verdict([a, b, "1200 40 K1A MA"], ["1200 40 K1A MA", c, d]) == :rewrite
 }
 
+test "a deletion and a strike of the same call are accepted, unless they could be one correction" {
+  expect verdict([a, b, "1204 40 K1A MA"], [b, "X 1204 40 K1A MA"]) == :rewrite
+  expect verdict([a, "1204 40 K1A MA"], ["X 1204 40 K1A MA"]) == :hold(:cut_short)
+  expect verdict([a, "1200 20 K2A MA"], ["1200 20 K2A ME"]) == :hold(:cut_short)
+}
+
 test "a mended line isn't taken for the last contact's correction, or for a new contact" {
   mended = each("1204 20 K5A OH", "1203 20 K3A PA", "1205 20 K5A OH")
   expect verdict([a, "oops", c], [a, mended]) == :hold(:cut_short)
