@@ -2,8 +2,11 @@
 # Runs the built watcher, $PROGRAM, against real writers. It starts in an empty folder.
 import json
 import os
+import pty
+import select
 import shutil
 import subprocess
+import termios
 import threading
 import time
 
@@ -44,10 +47,10 @@ def wait_for_hold(words, count):
     assert board()["contacts"] == count, board()
 
 
-def start(poll="1h"):
+def start(poll="1h", terminal=None):
     command = [os.environ["PROGRAM"], "watch", "logs", "out", f"--settle={SETTLE}s", f"--poll={poll}"]
     with open("printed", "a") as printed:
-        return subprocess.Popen(command, stdout=printed)
+        return subprocess.Popen(command, stdout=terminal or printed, stderr=terminal)
 
 
 def stop(watcher):
@@ -133,5 +136,24 @@ try:
     os.rename("backup", "logs")
     write("ann.log", b, "a")
     wait_for_contacts(125)
+
+    # Someone has paused the watcher's terminal when it has something to complain of.
+    stop(watcher)
+    screen, terminal = pty.openpty()
+    termios.tcflow(terminal, termios.TCOOFF)
+    watcher = start(poll="200ms", terminal=terminal)
+    time.sleep(0.5)
+    os.rename("logs", "backup")
+    wait_for_hold("can't be read", 125)
+    os.rename("backup", "logs")
+    write("ann.log", qso(9, "K8A"), "a")
+    wait_for_contacts(126)
+
+    # The complaint has waited for it.
+    termios.tcflow(terminal, termios.TCOON)
+    shown = b""
+    while b"clubscore: can't read the logs" not in shown:
+        assert select.select([screen], [], [], 20)[0], shown
+        shown += os.read(screen, 4096)
 finally:
     stop(watcher)
