@@ -30,6 +30,11 @@ pub fn watch(logs: Path, out: Path, timing: Timing) {
   // These two are where the claims on what the follower is told are made.
   claim never uses Follower.see except [Watcher.look_at, Watcher.lose_folder]
 
+  // These block the whole program while nobody is reading, which would stop the score. io.lock only
+  // logs when it waits, and we never let it.
+  claim never uses Log except [io.lock]
+  claim never uses Console except [io.write_stdout]
+
   _ = LogFolder.open(logs).names()
   out_folder = OutFolder.open(out)
   follower = Follower.new(out_folder.load(), timing.settle)
