@@ -32,7 +32,7 @@ pub fn watch(logs: Path, out: Path, timing: Timing) {
 
   // These block the whole program while nobody is reading, which would stop the score. io.lock only
   // logs when it waits, and we never let it.
-  claim never uses Log except [io.lock]
+  claim never uses Log except [io.lock, printer.complain]
   claim never uses Console except [io.write_stdout]
 
   _ = LogFolder.open(logs).names()
@@ -71,9 +71,8 @@ fn Watcher.round(edit self, changed: Changed, print: Print) {
   }
 
   @publish() catch e { complaint = "can't publish: {e}" }
-  if not @is_stale and not @news.is_empty() and print(@news) { @news.clear() }
-  if complaint != @complaint {
-    io.print_error("clubscore: {complaint else "working again"}")
+  if not @is_stale and not @news.is_empty() and print(:news(@news)) { @news.clear() }
+  if complaint != @complaint and print(:complaint(complaint else "working again")) {
     @complaint = complaint
   }
 }
