@@ -137,6 +137,12 @@ try:
     write("ann.log", b, "a")
     wait_for_contacts(125)
 
+    # Something far too large to be a log is given a log's name.
+    with open("logs/debug.log", "w") as file:
+        file.truncate(1 << 40)
+    wait_for_hold("too large", 125)
+    os.remove("logs/debug.log")
+
     # Someone has paused the watcher's terminal when it has something to complain of.
     stop(watcher)
     screen, terminal = pty.openpty()
