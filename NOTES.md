@@ -17,6 +17,7 @@
 ## Other rules
 - A log is known by its file's name. One that's removed or renamed keeps its contacts. To retire a log, replace its contents with the line `END-OF-LOG:`.
 - Files whose names begin with a dot, and subfolders, are ignored. A link, a pipe or a folder with a log's name can't be read: `watch` warns of it, and `count` fails.
+- Nor can a file of more than 32 MiB, which is some 400,000 contacts.
 - While an edit is held, contacts that are appended to that log wait with it.
 - A line that can't be read isn't counted. The first ten in each log are listed on the board.
 - An edit that loses or changes a contact and gains an unreadable line is held until that line is mended or deleted, or logging resumes. Unreadable lines are told apart by their text.

@@ -20,7 +20,10 @@ pub fn LogFolder.names(self) -> List<Text> {
   @folder.list_names().filter(name => is_log_name(name))
 }
 
-pub fn LogFolder.read(self, name: Str) -> List<u8> { @folder.read(name) }
+// This is room for some 400,000 contacts. With no limit, one stray file could use up the memory.
+const max_log_bytes = 32 * 1024 * 1024
+
+pub fn LogFolder.read(self, name: Str) -> List<u8> { @folder.read(name, max_log_bytes) }
 
 // Linux answers this by whether it grants a lease. It can't for another user's file or on a network
 // disk, and then the result is none.

@@ -70,3 +70,12 @@ finally:
 
 counted = subprocess.run([os.environ["PROGRAM"], "count", "logs"], capture_output=True, check=True)
 assert counted.stdout.split()[1] == str(fresh_count()).encode()
+
+# The largest log that's allowed is read to its end, and one byte more is refused.
+os.mkdir("largest")
+lines = "".join(f"QSO: 7025 CW 2027-01-09 1200 W1AW 599 CT K{n}A 599 MA".ljust(79) + "\n" for n in range(400000))
+for extra, exit_code, start in [(0, 0, [b"Score:", b"400000"]), (1, 1, [])]:
+    with open("largest/ann.log", "w") as file:
+        file.write(lines.rjust(32 * 1024 * 1024 + extra))
+    counted = subprocess.run([os.environ["PROGRAM"], "count", "largest"], capture_output=True)
+    assert (counted.returncode, counted.stdout.split()[:2]) == (exit_code, start), counted.stderr
