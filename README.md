@@ -52,14 +52,15 @@ accepted version stands, until the file has settled, ends with a whole line, and
    with `END-OF-LOG:`, it has to do so again.
 2. No program has it open for writing, and it ends with `END-OF-LOG:`. **This is how to confirm that
    you meant to delete a log's last contacts,** since that looks just like a rewrite that died.
-3. It has as many contacts as before, and a new one at its end that's later than the old last
-   one. This lets a program keep its log open.
+3. It has as many contacts as before, and a new one at its end. That one is later than the old last
+   one, or else the file gets as far as that one and still has every station that it had from the
+   new contact's minute on. This lets a program keep its log open.
 
 Contacts share minutes and calls, so a line that looks like the old last one may be an earlier line
-that was corrected or mended. Where the file could have stopped short in that way, it takes 2, or
-more contacts. An edit that loses or changes a contact and gains an unreadable line takes 3, until
-that line is mended or deleted. A log that's held, missing or unreadable gets a warning on the
-board, which says why.
+that was corrected or mended, or a new contact. Where the file could have stopped short in that way,
+it takes 2, or as many contacts as before. An edit that loses or changes a contact and gains an
+unreadable line takes 3, with a later contact, until that line is mended or deleted. A log that's
+held, missing or unreadable gets a warning on the board, which says why.
 
 ### What can't be caught
 
@@ -68,13 +69,15 @@ it lacks are withdrawn. They come back only if they're written again. There are 
 
 - **Any rewrite dies, and the program then appends to what's left.** The loss is accepted once the
   log has as many contacts as before. So if a rewrite of three contacts dies after the first, and two
-  new ones are logged, the two that it lost are withdrawn. It can be accepted sooner, if a new
-  contact has the call or the minute of the old last one, or if `END-OF-LOG:` is appended. So when
-  the board says that a log may have been cut short, restore it before you log on.
+  new ones are logged, the two that it lost are withdrawn. It can be accepted sooner if what's
+  appended is `END-OF-LOG:`, a struck line, or one of the old contacts exactly as it was. So when the
+  board says that a log may have been cut short, restore it before you log on.
 - **A rewrite that inserts or reorders lines, or overwrites in place, dies or stalls.** Changing both
   a contact's call and its minute counts as inserting one. A stalled writer is caught by its open
-  file, unless what it has written meets 3, or that can't be seen: on a network disk, or in another
-  user's log if inotify missed the write, as it does one from before the watcher started.
+  file, unless what it has written meets 3, as it can if the old or the new version is out of time
+  order. Nor is it caught if its open file can't be seen: on a network disk, or in another user's log
+  if inotify missed the write, as it does one from before the watcher started, or if a second writer
+  has closed the file since.
 
 ## What's proved
 
@@ -98,9 +101,16 @@ it lacks are withdrawn. They come back only if they're written again. There are 
 - A rewrite that keeps, corrects, mends or deletes each line in turn withdraws no contact that it has
   yet to write, wherever it stops, unless it stops at an `END-OF-LOG:` beyond any that used to have
   contacts after them. A correction here keeps the call or the minute. That holds with shared
-  minutes, repeated calls and doubled lines. It doesn't cover what's appended afterward, and placing
-  unreadable lines among the contacts is only tested.
-- An edit that loses or changes a contact and gains an unreadable line is held, unless it meets 3.
+  minutes, repeated calls and doubled lines. Placing unreadable lines among the contacts is only
+  tested.
+- That still holds if new contacts, not struck out, are then appended, for as long as the log has
+  fewer contacts than it had.
+- If a writer stalls with its file open, and the old and the new version are both in time order,
+  then whatever it has inserted, the file is only accepted if it already has a line, perhaps struck
+  out, for the station and band of each contact that the new version keeps unchanged. That's for a
+  file that's written from the start, and not overwritten in place.
+- An edit that loses or changes a contact and gains an unreadable line is held, unless it has as many
+  contacts as before and ends with a new one that's later than the old last one.
 - A new log or an append is always accepted, and a change to one log leaves the others alone.
 
 **Saving**

@@ -262,6 +262,32 @@ test "another user's log is held while it's open, though the system won't say so
   })
 }
 
+// This pins a limit that README.md gives.
+test "another user's open log passes for closed after a restart, or if another writer closes it"
+    with scenarios {
+  with_logs(() => {
+    main_host().run_function(() => file_details.chown("logs/ann.log", 1001, none))
+    main_host().edit_disk(disk => disk.user = 1002)
+    first = start_watching()
+    log = main_host().run_function(() => io.open_to_write("logs/ann.log"))
+    main_host().run_function(() => log.write_at(0, file(["1200 20 K1A MA", "1201 20 K9A MA"])))
+    wait(1m)
+    expect score() == 12
+
+    if each(true, false) {
+      first.signal(:kill)
+      _ = first.wait_for_exit(1m)
+      _ = start_watching()
+    } else {
+      main_host().run_function(() => io.open_to_write("logs/ann.log").close())
+    }
+
+    wait(1m)
+    expect score() == 8
+    expect main_host().run_function(() => log.size()) > 0  // It's been open all along.
+  })
+}
+
 // Saved before unreadable lines had their text and place: K1A, a bad line and K3A, with K2A needed.
 const first_layout =
   "83f63be84d84776282d32d5837c0d67b434b324183006e45dd20fa47616e6e2e6c6f6701840a0ce437d8c667fd"

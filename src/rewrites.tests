@@ -46,6 +46,11 @@ test "a program that keeps its log open can set back the time of its last contac
   expect verdict([a, b, "2304 40 K3A PA"], [a, b, c, d], :has_open) == :rewrite
 }
 
+// A stalled writer that's inserting those lines before the last one leaves the same file.
+test "an open log is held if its last contact is deleted and the new ones are all earlier" {
+  expect verdict([a, "2304 40 K9A PA"], [a, b, c, d], :has_open) == :hold(:still_open)
+}
+
 type Fix = strike | region | time | call
 
 test "whatever a log's times were, a correction in an open file is believed at the next contact" {
@@ -87,6 +92,7 @@ test "what's appended after a rewrite has died can pass for a finished edit" {
 test "so can a rewrite that inserts, reorders or overwrites lines, and stops" {
   expect verdict([a, b], [a, "1202 20 K5A OH"]) == :rewrite        // It's inserting that before b.
   expect verdict([a, b], [a, c], :has_open) == :rewrite            // The same, out of time order.
+  expect verdict([a, d, b], [a, b, c], :has_open) == :rewrite      // It's inserting c and sorting.
   expect verdict([a, b, c], [c]) == :rewrite                       // It's reversing the log.
   expect verdict([a, b, c], [a, "1201 20 K5A OH", c]) == :rewrite  // b is overwritten in place.
 }
