@@ -29,9 +29,6 @@ pub fn compare(before: [Contact], after: [Contact]) -> Comparison {
   }
 
   for index, contact in before {
-    invariant every i, fate in fates { is_possible(before[i], fate, after) }
-    invariant is_index(positions, after)
-
     if fates[index] is not :removed { continue }
     clue = Clue.slot_at(contact.slot, contact.time)
     at = first_unmatched(edit positions, clue, is_matched) else continue

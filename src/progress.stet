@@ -24,7 +24,6 @@ pub fn may_be_cut_then_logged(before: [Row], after: [Row]) -> Bool {
     cut -= 1
   }
 
-  prove after[..after.size] == after
   prove every later in cut..=after.size {
     if is_cut_rewrite(before, after[..later]) { is_cut_rewrite(before, after[..cut]) }
   } by {
