@@ -391,6 +391,25 @@ test "a file that's never been read is forgotten when it goes" with scenarios {
   })
 }
 
+test "a file with no contacts is forgotten when it goes, even between runs" with scenarios {
+  with_logs(() => {
+    write_file("logs/debug.log", each("", "starting up\n", "QSO: 14", "END-OF-LOG:\n"))
+    first = start_watching()
+    expect board().contains("debug.log")
+
+    is_restarted = each(false, true)
+    if is_restarted {
+      first.signal(:kill)
+      _ = first.wait_for_exit(1m)
+    }
+
+    remove_file("logs/debug.log")
+    if is_restarted { _ = start_watching() }
+    wait(10s)
+    expect board() == run_command("count logs").stdout
+  })
+}
+
 test "the accepted logs are saved again if the output folder is removed" with scenarios {
   with_logs(() => {
     _ = start_watching()

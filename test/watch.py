@@ -142,6 +142,16 @@ try:
         file.truncate(1 << 40)
     wait_for_hold("too large", 125)
     os.remove("logs/debug.log")
+    wait_for_contacts(125)
+
+    # Another is seen while it's still empty. Neither leaves anything behind on the board.
+    write("trace.log", "")
+    wait_for(lambda now: "trace.log" in [row["log"] for row in now["logs"]])
+    os.truncate("logs/trace.log", 1 << 40)
+    wait_for_hold("too large", 125)
+    os.remove("logs/trace.log")
+    wait_for_contacts(125)
+    assert [row["log"] for row in board()["logs"]] == sorted(os.listdir("logs")), board()
 
     # Someone has paused the watcher's terminal when it has something to complain of.
     stop(watcher)
