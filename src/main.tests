@@ -333,8 +333,7 @@ fn needs_in_json(published: Board) -> List<Text> {
   (stations + published.regions_needed_again.map(region => "region {region}")).sorted()
 }
 
-test "the score and the needs that are published and printed match a plain model" (steps: Steps)
-    with scenarios {
+test "what's published and printed matches a plain model" (steps: Steps) with scenarios {
   scenarios.run(main, autostart: false, () => {
     write_file("logs/notes.txt", "")
     var process = start_watching()
@@ -369,6 +368,17 @@ test "the score and the needs that are published and printed match a plain model
 
       needed = ever_counted.difference(counting(logs)).keys().sorted()
       expect needs_in_text() == needed and needs_in_json(published) == needed
+
+      // A log that's gone is listed, and warned of, just if it has left contacts behind.
+      for operator, samples in logs {
+        name = "{operator}.log"
+        is_gone = read_file("logs/{name}") is none
+        is_listed = published.logs.any(row => row.log == name)
+        expect is_listed == (not is_gone or not samples.is_empty())
+        if is_gone {
+          expect published.warnings.any(warning => warning.log == name) == is_listed
+        }
+      }
 
       printed = process.stdout()[already_printed..]
       expect printed.lines()
