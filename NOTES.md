@@ -17,7 +17,7 @@
 6. The watcher never changes an operator's log.
 
 ## Other rules
-- A log is known by its file's name. One that's removed or renamed keeps its contacts. To retire a log, replace its contents with the line `END-OF-LOG:`.
+- A log is known by its file's name. One that's removed or renamed keeps its contacts. To retire a log, replace its contents with the line `END-OF-LOG:`. Once the board shows it with no contacts, it can be deleted.
 - Files whose names begin with a dot, and subfolders, are ignored. A link, a pipe, a folder or a file of more than 32 MiB (some 400,000 contacts) with a log's name can't be read: `watch` warns of it, and `count` fails.
 - While an edit is held, contacts that are appended to that log wait with it.
 - A line that can't be read isn't counted. The first ten in each log are listed on the board.

@@ -60,7 +60,8 @@ Contacts share minutes and calls, so a line that looks like the old last one may
 that was corrected or mended, or a new contact. Where the file could have stopped short in that way,
 it takes 2, or as many contacts as before. An edit that loses or changes a contact and gains an
 unreadable line takes 3, with a later contact, until that line is mended or deleted. A log that's
-held, missing or unreadable gets a warning on the board, which says why.
+held, missing or unreadable gets a warning on the board, which says why. But a missing one that had
+no contacts, not even struck ones, just leaves the board.
 
 ### What can't be caught
 

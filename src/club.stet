@@ -79,7 +79,29 @@ pub proof fn restart_changes_nothing(club: Club, saved: Saved) {
   score.one_tally(club.logs, club.tally, saved.logs, score.count(saved.logs))
 }
 
-// This is the only way that a log changes.
+// Those that are struck out are among them.
+pub fn Club.has_contacts_in(self, name: Text) -> Bool {
+  @logs.get(name) is some(log) and not log.contacts.is_empty()
+}
+
+// Drops a log that has no contacts, and returns whether there was such a log.
+pub fn Club.forget(edit self, name: Text) -> Bool {
+  require not @has_contacts_in(name)
+  claim not @logs.has(name) and result == (old @logs).has(name)
+  claim every other: Text { other == name or @logs.get(other) == (old @logs).get(other) }
+  claim if not result { identical(self, old self) }
+
+  // No contact is lost, and so no credit or need changes.
+  claim every each_name, log in old @logs { log.contacts.is_empty() or @logs.get(each_name) == log }
+  claim identical(@tally, old @tally)
+  claim identical(@needed, old @needed) and identical(@needed_regions, old @needed_regions)
+
+  if not @logs.has(name) { return false }
+  _ = @logs.swap_remove(name)
+  true
+}
+
+// This is the only way that a contact is added, changed or withdrawn.
 pub fn Club.offer(edit self, name: Text, found: Logbook, writer: Writer) -> Outcome {
   claim if result is :held(_) { identical(self, old self) } else { @logs.get(name) == found }
   claim if result is :unchanged { identical(self, old self) }

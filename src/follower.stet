@@ -127,8 +127,14 @@ spec fn Follower.is_settling(self, name: Text, sight: Sight, now: MonotonicTime)
 // Every name that's worth a look even if the folder doesn't list it.
 pub fn Follower.names(self) -> List<Text> { @club.logs.keys() + @files.keys() }
 
-// Drops a file that came and went without ever being accepted.
-pub fn Follower.forget(edit self, name: Str) { _ = @files.swap_remove(name) }
+// Drops a file that has gone and left no contacts behind. Returns whether that changed the club.
+pub fn Follower.forget(edit self, name: Text) -> Bool {
+  require not @club.has_contacts_in(name)
+  claim if not result { identical(@club, old @club) }
+
+  _ = @files.swap_remove(name)
+  @club.forget(name)
+}
 
 pub fn Follower.next_look(self) -> MonotonicTime? {
   @files.filter_map((_, file) => try file.held?.next_look).min()

@@ -114,7 +114,11 @@ fn Watcher.look_at(edit self, folder: LogFolder, name: Text) {
   may_be_open = not @follower.is_holding(name)
     or (folder.has_writer(name) else @events.saw_unclosed_write(name))
   sight = follower.Sight.contents(folder.read(name)) catch e {
-    if e.reason is :missing and not @follower.club.logs.has(name) { return @follower.forget(name) }
+    if e.reason is :missing and not @follower.club.has_contacts_in(name) {
+      if @follower.forget(name) { @is_stale = true }
+      return
+    }
+
     follower.Sight.unreadable(kept("it can't be read ({e.reason})"))
   }
 
