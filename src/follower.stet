@@ -132,6 +132,14 @@ pub fn Follower.forget(edit self, name: Text) -> Bool {
   require not @club.has_contacts_in(name)
   claim if not result { identical(@club, old @club) }
 
+  // So a missing file costs no contact and no need this way either.
+  claim every each_name, log in (old @club).logs {
+    log.contacts.is_empty() or @club.logs.get(each_name) == log
+  }
+
+  claim identical(@club.needed, (old @club).needed)
+    and identical(@club.needed_regions, (old @club).needed_regions)
+
   _ = @files.swap_remove(name)
   @club.forget(name)
 }
