@@ -1,23 +1,20 @@
 # Notes
 
 ## Open questions
-- **What does a log look like?** SPEC.md doesn't say. We read Cabrillo, which contest programs already write, and take the last word of the received exchange as the region.
-- **Does a region count once, or once on each band?** Once for the whole contest. Every credited contact is worth one point, and the mode doesn't matter.
-- **What if a log's last contacts simply vanish?** That looks exactly like a rewrite that died halfway, so we keep them and tell the operator how to confirm the deletion.
-- **What if a rewrite dies, and its program logs on?** That can leave the very bytes of a deletion followed by new contacts, which is how a program that keeps its log open confirms an edit. We accept it, so rule 4 has that limit (README.md, "What can't be caught"). Asking for `END-OF-LOG:` after every such deletion would close most of it, but would hold those programs' logs until someone stepped in.
-- **Should a file that we can't ask about count as open?** Linux won't say whether another user's log is open unless the watcher runs as root, and never says on a network disk. We then take it for closed unless inotify saw an unclosed write, and a restart forgets those, so rule 4 has that limit too. Taking it for open would hold each edit to such a log until its operator's next contact.
-- **Should a log that's renamed take its contacts along?** Today the old name keeps them, with a warning, so striking them out under the new name does nothing until the old one is retired. A program whose temporary file ends in .log leaves such a copy behind too. We could drop a missing log whose contacts are all in another, but a log that's missing for a moment in its own rewrite, beside a backup, would then lose its protection.
+- **Has `NY` counted if only `NY/20m` has, or the other way round?** We say no: a need is for just what was counted, in the form that the rules then gave it. So if NY is worked and lost again while the wrong `multiply` is in force, the right rules list it as missing, but not as needed again.
+- **Should a restart under other rules print what that has lost?** The ticket gives no such report, so those needs are only on the board.
 
 ## Rules that must always hold
-1. The score always equals a fresh count of the accepted logs.
-2. Exactly one contact gets credit for each station and band that the club has worked: the earliest, with ties settled the same way every time.
-3. When a contact is struck out, its credit passes to the next eligible contact.
-4. A file caught in mid-rewrite never withdraws contacts, even if the watcher restarts meanwhile.
-5. We're told of every station and region that is needed again, and never of one that still counts.
+1. The score always equals a fresh count of the accepted logs, under the rules in force.
+2. Exactly one contact gets credit for each station and band that has a contact which is neither struck out nor excluded: the earliest of those, with ties settled the same way every time. An excluded contact never has credit or blocks another's.
+3. When a contact is struck out, or an edit excludes it, its credit passes to the next eligible contact.
+4. A file caught in mid-rewrite never withdraws contacts, even if the watcher restarts meanwhile. The owner has accepted the limits in README.md, "What can't be caught". The contest's rules never affect whether an edit is held.
+5. We're told of every station and region that is needed again and within the rules, and of nothing else. Whatever has counted, under any rules, and doesn't now is needed again.
 6. The watcher never changes an operator's log.
+7. Restarting under the wrong rules, and then the right ones, loses no contact and no need.
 
 ## Other rules
-- A log is known by its file's name. One that's removed or renamed keeps its contacts. To retire a log, replace its contents with the line `END-OF-LOG:`. Once the board shows it with no contacts, it can be deleted.
+- A log is known by its file's name. One that's removed or renamed keeps its contacts, so striking them out under a new name does nothing until the old one is retired. To retire a log, replace its contents with the line `END-OF-LOG:`. Once the board shows it with no contacts, it can be deleted.
 - Files whose names begin with a dot, and subfolders, are ignored. A link, a pipe, a folder or a file of more than 32 MiB (some 400,000 contacts) with a log's name can't be read: `watch` warns of it, and `count` fails.
 - While an edit is held, contacts that are appended to that log wait with it.
 - A line that can't be read isn't counted. The first ten in each log are listed on the board.
@@ -32,3 +29,8 @@
 - Nothing is published or printed until it's saved. If saving fails, the old board stays, and the watcher tries again at each poll. A kill can lose printed lines, but not their effect on the board.
 - One watcher at a time may use an output folder. It refuses to start if accepted.state can't be decoded, or its needs contradict its logs. That file has no checksum.
 - A file that's removed from the output folder comes back at the next change.
+- A rules file may begin with a byte-order mark, and its last line needs no line break. A `#` only begins a comment at the start of a line. A band or a region may be listed twice.
+- Only one mistake in a rules file is reported: the first line that's bad or repeated, or else a `to` before `from`, or else a `per-band` without `bands`.
+- An empty rules file limits nothing, but still adds the `Excluded` column.
+- A contact that's both struck out and outside the rules is counted as struck, and gets no warning.
+- Under `once`, a listed region is within reach whichever band it was lost on. The contest's hours never hide a need.
