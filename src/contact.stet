@@ -81,7 +81,7 @@ fn parse_band(word: Str) -> Band? {
   none
 }
 
-fn parse_time(date: Str, clock: Str) -> Moment? {
+pub fn parse_time(date: Str, clock: Str) -> Moment? {
   if clock.size != 4 { return none }
   digits = try clock.parse_digits(10)
   day = try time.Date.parse(date)
@@ -96,8 +96,8 @@ fn is_call(word: Str) -> Bool {
     and word.bytes.any(byte => byte.is_digit())
 }
 
-// Some programs write zone 5 as 05, which mustn't count as another region.
-fn parse_region(word: Str) -> Text? {
+// The word is in upper case. Some programs write zone 5 as 05, which mustn't be another region.
+pub fn parse_region(word: Str) -> Text? {
   if not word.bytes.all(byte => byte.is_letter() or byte.is_digit()) { return none }
   if word.parse_digits(10) is some(zone) { "{zone}" } else { word }
 }

@@ -47,7 +47,7 @@ const header_tags: List<Text> = [
 
 const header_prefixes: List<Text> = ["CATEGORY", "ADDRESS", "X-"]
 const end_mark = "END-OF-LOG:"
-const byte_order_mark = "\u{feff}"
+pub const byte_order_mark = "\u{feff}"
 
 // A last line with no line break isn't read as a contact, since the rest of it may still be coming.
 pub fn parse(file: [u8]) -> Logbook {

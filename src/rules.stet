@@ -1,0 +1,40 @@
+// A contest's own rules, and which contacts they exclude.
+import ./contact { Band, Contact }
+
+// What's none isn't limited.
+pub data Rules {
+  from: Moment? = none,
+  to: Moment? = none,
+  bands: Set<Band>? = none,
+  regions: Set<Text>? = none,
+  is_per_band: Bool = false,
+}
+
+pub table Exclusion | message: Str {
+  hours             | "it's outside the contest's hours"
+  band              | "its band isn't in the contest"
+  region            | "its region isn't in the contest"
+}
+
+// The first reason that applies. A contact that's struck out is never excluded as well.
+pub fn Rules.exclusion(self, contact: Contact) -> Exclusion? {
+  claim (result is none) == (contact.is_struck or @admits(contact))
+
+  if contact.is_struck { return none }
+  if @from is some(from) and contact.time < from { return :hours }
+  if @to is some(to) and contact.time > to { return :hours }
+  if not @allows_band(contact.slot.band) { return :band }
+  if not @allows_region(contact.region) { return :region }
+  none
+}
+
+fn Rules.allows_band(self, band: Band) -> Bool { @bands?.has(band) else true }
+fn Rules.allows_region(self, region: Text) -> Bool { @regions?.has(region) else true }
+
+// The contact is within the hours, with both end minutes, and its band and region are listed.
+pub spec fn Rules.admits(self, contact: Contact) -> Bool {
+  (if @from is some(from) { from <= contact.time })
+    and (if @to is some(to) { contact.time <= to })
+    and (if @bands is some(bands) { bands.has(contact.slot.band) })
+    and if @regions is some(regions) { regions.has(contact.region) }
+}
