@@ -5,6 +5,7 @@ import unicode
 import ./club { Club }
 import ./contact { Band, Contact, Slot }
 import ./logbook { Logbook }
+import ./rules { Rules }
 import ./score { Entry, Logs, Tally }
 
 pub data Board {
@@ -16,12 +17,13 @@ pub data Board {
   needed_again: List<Need>,
   regions_needed_again: List<Text>,
   warnings: List<Warning>,
+  has_rules: Bool = false,
 }
 
-pub Board is Json
+pub Board is Json { skip has_rules }
 
 pub data BandRow { band: Text, contacts: Int }
-pub data LogRow { log: Text, credited: Int, duplicates: Int, struck: Int }
+pub data LogRow { log: Text, credited: Int, duplicates: Int, struck: Int, excluded: Int }
 pub data Need { call: Text, band: Text, region: Text, was_in: Text }
 pub data Warning { log: Text, message: Text }
 
@@ -31,16 +33,17 @@ pub fn Board.new(club: Club, file_warnings: [Warning]) -> Board {
   logs = club.logs
   tally = club.tally
   names = logs.keys().sorted()
-  warnings = names.flat_map(name => line_warnings(name, logs[name])) + file_warnings
+  warnings = names.flat_map(name => log_warnings(name, logs[name], club.rules)) + file_warnings
   Board {
     score: tally.score(),
     contacts: tally.credits.size,
     regions: tally.regions.keys().sorted(),
     bands: band_rows(tally),
-    logs: log_rows(names, logs, tally),
+    logs: log_rows(names, logs, club.rules, tally),
     needed_again: by_call(club.needed).map(lost => need(lost)),
     regions_needed_again: club.needed_regions.keys().sorted(),
     warnings: warnings.sorted_by(warning => warning.log[..]),
+    has_rules: club.rules.is_given,
   }
 }
 
@@ -83,14 +86,16 @@ fn band_rows(tally: Tally) -> List<BandRow> {
   Band.all.filter_map(band => BandRow { band: band.label, contacts: try by_band.get(band) })
 }
 
-fn log_rows(names: [Text], logs: Logs, tally: Tally) -> List<LogRow> {
+fn log_rows(names: [Text], logs: Logs, rules: Rules, tally: Tally) -> List<LogRow> {
   var by_log = Map<Text, Int>()
   for _, credit in tally.credits { by_log.increment(credit.log) }
   names.map(name => {
     contacts = logs[name].contacts
     credited = by_log.get(name) else 0
     struck = contacts.count(contact => contact.is_struck)
-    LogRow { log: name, credited, duplicates: contacts.size - credited - struck, struck }
+    excluded = contacts.count(contact => rules.exclusion(contact) is not none)
+    duplicates = contacts.size - credited - struck - excluded
+    LogRow { log: name, credited, duplicates, struck, excluded }
   })
 }
 
@@ -98,7 +103,12 @@ fn log_rows(names: [Text], logs: Logs, tally: Tally) -> List<LogRow> {
 // warning, or the last warning had a count, each would cause another until the disk was full.
 const max_listed_lines = 10
 
-fn line_warnings(name: Str, log: Logbook) -> List<Warning> {
+fn log_warnings(name: Str, log: Logbook, rules: Rules) -> List<Warning> {
+  messages = line_messages(log) + exclusion_messages(log, rules)
+  messages.map(message => Warning { log: name, message })
+}
+
+fn line_messages(log: Logbook) -> List<Text> {
   var messages = log.bad_lines.first_items(max_listed_lines)
     .map(bad => "line {bad.number} isn't counted: {bad.problem.message}")
   if log.bad_lines.size > max_listed_lines { messages.push("more lines can't be read either") }
@@ -106,7 +116,18 @@ fn line_warnings(name: Str, log: Logbook) -> List<Warning> {
     messages.push("the last line isn't counted until it has a line break")
   }
 
-  messages.map(message => Warning { log: name, message })
+  messages
+}
+
+fn exclusion_messages(log: Logbook, rules: Rules) -> List<Text> {
+  var messages = List<Text>()
+  for contact in log.contacts {
+    reason = rules.exclusion(contact) else continue
+    if messages.size == max_listed_lines { return messages + ["more contacts are excluded too"] }
+    messages.push("{contact.describe()} is excluded: {reason.message}")
+  }
+
+  messages
 }
 
 // A file's name is its operator's choice, so it mustn't be able to add lines or move the cursor.
@@ -127,7 +148,7 @@ pub fn Board.to_text(self) -> Text {
     text.add("Regions: {@regions.join(" ")}\n")
   }
 
-  if not @logs.is_empty() { text.add("\n{log_table(@logs)}") }
+  if not @logs.is_empty() { text.add("\n{log_table(@logs, @has_rules)}") }
   needs = @needed_again.map(need => need.describe())
     + @regions_needed_again.map(region => "region {region}")
   text.add(section("Needed again", needs))
@@ -135,13 +156,17 @@ pub fn Board.to_text(self) -> Text {
   text
 }
 
-fn log_table(rows: [LogRow]) -> Text {
-  var cells: List<List<Text>> = [["Log", "Credited", "Duplicates", "Struck"]]
+fn log_table(rows: [LogRow], has_rules: Bool) -> Text {
+  var cells: List<List<Text>> = [["Log", "Credited", "Duplicates", "Struck", "Excluded"]]
   for row in rows {
-    cells.push([row.log, "{row.credited}", "{row.duplicates}", "{row.struck}"])
+    cells.push([row.log, "{row.credited}", "{row.duplicates}", "{row.struck}", "{row.excluded}"])
   }
 
-  unicode.format_table(cells, [:left, :right, :right, :right])
+  if not has_rules {
+    for edit line in cells { _ = line.pop() }
+  }
+
+  unicode.format_table(cells, [:left, :right, :right, :right, :right])
 }
 
 fn section(title: Str, lines: [Text]) -> Text {

@@ -7,16 +7,18 @@ import ./report { Report }
 import ./rewrites {
   Hold, Writer, adds_end_mark, is_logged_after_cut, looks_damaged, looks_unfinished, only_adds,
 }
+import ./rules { Rules }
 import ./score { Entry, Logs, Tally }
 
 pub type Club {
   pub readonly logs: Logs,
+  pub readonly rules: Rules,
   pub readonly tally: Tally,
   pub readonly needed: Map<Slot, Entry>,  // with the last contact that had the credit
   pub readonly needed_regions: Set<Text>,
 }
   // The tally is never out of date.
-  claim score.is_count_of(@tally, @logs)
+  claim score.is_count_of(@tally, @logs, @rules)
 
   // Nobody is sent after a station or a region that still counts.
   claim every slot, _ in @needed { not @tally.credits.has(slot) }
@@ -27,9 +29,9 @@ pub type Club {
 
 pub type Outcome = unchanged | accepted(Report) | held(Hold)
 
-pub fn Club.new(take logs: Logs) -> Club {
-  tally = score.count(logs)
-  Club { logs, tally, needed: Map(), needed_regions: Set() }
+pub fn Club.new(take logs: Logs, take rules: Rules = Rules {}) -> Club {
+  tally = score.count(logs, rules)
+  Club { logs, rules, tally, needed: Map(), needed_regions: Set() }
 }
 
 // The tally isn't saved, since it's counted again from the logs.
@@ -47,13 +49,13 @@ pub fn Club.restore(take saved: Saved) -> Club? {
   claim if result is some(club) { club.matches(old saved) }
 
   Saved { logs, needed, needed_regions } = take saved
-  tally = score.count(logs)
+  tally = score.count(logs, Rules {})
   if needed.any((slot, lost) => tally.credits.has(slot) or lost.contact.slot != slot) {
     return none
   }
 
   if needed_regions.any(region => tally.regions.has(region)) { return none }
-  Club { logs, tally, needed, needed_regions }
+  Club { logs, rules: Rules {}, tally, needed, needed_regions }
 }
 
 pub spec fn Club.matches(self, saved: Saved) -> Bool {
@@ -76,7 +78,13 @@ pub proof fn restart_changes_nothing(club: Club, saved: Saved) {
     and restored.needed_regions == club.needed_regions
     and restored.tally == club.tally
 
-  score.one_tally(club.logs, club.tally, saved.logs, score.count(saved.logs))
+  score.one_tally(
+    club.rules,
+    club.logs,
+    club.tally,
+    saved.logs,
+    score.count(saved.logs, club.rules),
+  )
 }
 
 // Those that are struck out are among them.
@@ -149,7 +157,7 @@ pub fn Club.offer(edit self, name: Text, found: Logbook, writer: Writer) -> Outc
 
   previous = copy @logs.get(name)
   @logs[name] = found
-  before = replace(edit @tally, score.count(@logs))
+  before = replace(edit @tally, score.count(@logs, @rules))
 
   @needed.retain((slot, _) => not @tally.credits.has(slot))
   for slot, credit in before.credits {
@@ -166,11 +174,13 @@ spec fn Club.has_known_region(self, region: Text) -> Bool {
   @tally.regions.has(region) or @needed_regions.has(region)
 }
 
-// Striking out a contact costs the club nothing that another contact could be credited for.
+// Striking out or excluding a contact costs the club nothing that another contact could be credited
+// for.
 pub proof fn nothing_worked_is_needed(club: Club) {
   claim every _, log in club.logs {
     every contact in log.contacts {
       contact.is_struck
+        or not club.rules.admits(contact)
         or club.tally.credits.has(contact.slot) and not club.needed.has(contact.slot)
     }
   }

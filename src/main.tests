@@ -468,3 +468,74 @@ test "the logs are left alone, even if the board is published among them" with s
     expect read_file("logs/ann.log") == ann and read_file("logs/bob.log") == bob
   })
 }
+
+// Runs count with these rules, on a machine that has just these logs.
+fn expect_count(rules: Str?, ann: Str, bob: Str?, board: Str) {
+  scenarios.run(main, autostart: false, () => {
+    write_file("logs/ann.log", ann)
+    if bob is some(text) { write_file("logs/bob.log", text) }
+    if rules is some(text) { write_file("rules.txt", text) }
+    command = if rules is none { "count logs" } else { "count logs --rules rules.txt" }
+    expect run_command(command) == CommandResult { stdout: "{board}\n" }
+  })
+}
+
+test "both end minutes count, and the first reason to exclude a contact is given" with scenarios {
+  rules = "REGIONS ma\r\n\r\nto 2027-01-09 2359\r\nBands 20M\r\n# the rest\r\nregions Ny MA\r\n"
+    + "multiply once\r\nfrom 2027-01-09 1200\r\n"
+  ann = """
+    QSO: 14025 CW 2027-01-09 1159 W1AW 599 CT K1AA 599 MA
+    QSO: 14025 CW 2027-01-09 1200 W1AW 599 CT K1AB 599 MA
+    QSO: 21025 CW 2027-01-09 1320 W1AW 599 CT K1AC 599 ZZ
+    X-QSO: 21025 CW 2027-01-09 1321 W1AW 599 CT K1AD 599 ZZ
+    QSO: 14025 CW 2027-01-09 2359 W1AW 599 CT K2AE 599 NY
+    QSO: 21025 CW 2027-01-10 0000 W1AW 599 CT K2AF 599 ZZ
+
+    """
+  board = """
+    Score: 4 (2 contacts x 2 regions)
+    Bands: 20m 2
+    Regions: MA NY
+
+    Log      Credited  Duplicates  Struck  Excluded
+    ann.log         2           0       1         3
+
+    Warnings:
+      ann.log: K1AA on 20m (MA, 2027-01-09 1159) is excluded: it's outside the contest's hours
+      ann.log: K1AC on 15m (ZZ, 2027-01-09 1320) is excluded: its band isn't in the contest
+      ann.log: K2AF on 15m (ZZ, 2027-01-10 0000) is excluded: it's outside the contest's hours
+    """
+  expect_count(rules, ann, none, board)
+}
+
+test "ten excluded contacts are listed with no word of more" with scenarios {
+  with_logs(() => {
+    write_file("rules.txt", "regions MA NY PA")
+    write_file("logs/cy.log", file(["1200 20 K9A NU"]).repeat(10) + "QSO: 14")
+    printed = run_command("count --rules rules.txt logs").stdout
+    expect printed.count("is excluded") == 10
+    expect printed.ends_with("is excluded: its region isn't in the contest\n")
+  })
+}
+
+test "empty rules only add the column" with scenarios {
+  board = """
+    Score: 1 (1 contact x 1 region)
+    Bands: 20m 1
+    Regions: MA
+
+    Log      Credited  Duplicates  Struck  Excluded
+    ann.log         1           0       0         0
+    """
+  expect_count("", file(["1200 20 K1A MA"]), none, board)
+}
+
+test "count prints no board if its rules are bad or can't be read" with scenarios {
+  with_logs(() => {
+    write_file("rules.txt", "# Winter Sprint\n\nbands 40m 21m\n")
+    stderr = "clubscore: line 3 of the rules: a band should be a known one, such as 20m or 70cm\n"
+    expect run_command("count logs --rules rules.txt") == CommandResult { exit_code: 1, stderr }
+    unread = run_command("count logs --rules {each("nowhere", "logs")}")
+    expect unread.exit_code == 1 and unread.stdout == ""
+  })
+}

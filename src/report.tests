@@ -1,4 +1,5 @@
 import ./logbook
+import ./rules { Rules }
 import ./samples { Sample, file_of_samples, log_of }
 
 // What's printed when Ann's log changes, and Bob's doesn't.
@@ -8,7 +9,7 @@ fn printed(was: [Str], now: [Str]) -> List<Text> {
 }
 
 fn tally_with(ann: [Str]) -> Tally {
-  score.count(Map.of_pairs([("ann", log_of(ann)), ("bob", log_of(["1201 20 K1A ME"]))]))
+  score.count(Map.of_pairs([("ann", log_of(ann)), ("bob", log_of(["1201 20 K1A ME"]))]), Rules {})
 }
 
 test "an append says what's new and what's a duplicate" {
@@ -66,8 +67,8 @@ test "each appended contact is struck out, credited or reported as a duplicate" 
 ) {
   was = logbook.parse(file_of_samples(start))
   now = logbook.parse(file_of_samples(start + more))
-  after = score.count(Map.of_pairs([("ann", now)]))
-  report = Report.new("ann", was, now, score.count(Map.of_pairs([("ann", was)])), after)
+  after = score.count(Map.of_pairs([("ann", now)]), Rules {})
+  report = Report.new("ann", was, now, score.count(Map.of_pairs([("ann", was)]), Rules {}), after)
 
   credited = after.credits.count((_, credit) => credit.position >= start.size)
   expect report.effects.count(effect => effect is :duplicate(_))

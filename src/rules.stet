@@ -8,6 +8,7 @@ pub data Rules {
   bands: Set<Band>? = none,
   regions: Set<Text>? = none,
   is_per_band: Bool = false,
+  is_given: Bool = false,  // there's a rules file, though it may limit nothing
 }
 
 pub table Exclusion | message: Str {

@@ -22,7 +22,7 @@ pub BadRule is Shown {
 }
 
 pub fn parse(file: [u8]) -> Rules {
-  var rules = Rules {}, line_of = Map<Text, Int>()
+  var rules = Rules { is_given: true }, line_of = Map<Text, Int>()
   for index, bytes in (file.strip_prefix(byte_order_mark) else file).split('\n').list() {
     line = index + 1
     text = bytes.utf8_lossy().upper_ascii()

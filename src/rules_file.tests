@@ -5,8 +5,9 @@ fn at(clock: Str) -> Moment {
 }
 
 test "every line is optional" {
-  expect parse(each("", "\n \r\n", "# bands 20m\n  #x", "multiply once")) == Rules {}
-  expect parse("to 2027-01-09 1200") == Rules { to: at("12:00") }
+  expect parse(each("", "\n \r\n", "# bands 20m\n  #x", "multiply once"))
+    == Rules { is_given: true }
+  expect parse("to 2027-01-09 1200") == Rules { to: at("12:00"), is_given: true }
 }
 
 test "order, case, line endings and a byte-order mark don't matter, and regions add up" {
@@ -16,6 +17,7 @@ test "order, case, line endings and a byte-order mark don't matter, and regions 
     bands: Set.of([Band.m40, Band.m20]),
     regions: Set.of(["CT", "MA", "5"]),
     is_per_band: true,
+    is_given: true,
   }
 
   lines: List<Text> = [
@@ -37,7 +39,7 @@ test "every band can be listed" {
 }
 
 test "a comment needn't be UTF-8, but a region has to be ASCII" {
-  expect parse(concat(["# caf", [u8(0xe9)], "\n"])) == Rules {}
+  expect parse(concat(["# caf", [u8(0xe9)], "\n"])) == Rules { is_given: true }
   expect parse(concat(["regions M", [u8(0xc4)]])) fails BadRule { line: 1, problem: :bad_region }
 }
 

@@ -27,15 +27,64 @@ pub fn file_of_samples(samples: [Sample]) -> Text {
   samples.map(sample => line(sample.short())).join("")
 }
 
+// Generated rules for those contacts. An empty list of bands or regions leaves its line out.
+pub data SampleRules {
+  from: Few? = none,
+  to: Few? = none,
+  bands: Set<Bool> = Set(),  // as a Sample's is_on_40
+  regions: Set<Few> = Set(),
+}
+
+fn band_name(is_on_40: Bool) -> Str {
+  if is_on_40 { "40m" } else { "20m" }
+}
+
+// A file with a `to` before its `from` is refused, so this takes them in either order.
+fn SampleRules.hours(self) -> (Few?, Few?) {
+  if @from is some(from) and @to is some(to) and to < from { (@to, @from) } else { (@from, @to) }
+}
+
+pub fn SampleRules.file(self) -> Text {
+  var text = ""
+  if @hours().0 is some(from) { text.add("from 2027-01-09 120{from}\n") }
+  if @hours().1 is some(to) { text.add("to 2027-01-09 120{to}\n") }
+  if not @bands.is_empty() {
+    text.add("bands {@bands.map(band => band_name(band)).join(" ")}\n")
+  }
+
+  for region in @regions { text.add("regions R{region}\n") }
+  text
+}
+
+fn SampleRules.lists_band(self, is_on_40: Bool) -> Bool {
+  @bands.is_empty() or @bands.has(is_on_40)
+}
+
+fn SampleRules.lists_region(self, region: Few) -> Bool {
+  @regions.is_empty() or @regions.has(region)
+}
+
+pub fn SampleRules.excludes(self, sample: Sample) -> Bool {
+  (from, to) = @hours()
+  is_inside = (from else 0) <= sample.minute <= (to else 2)
+    and @lists_band(sample.is_on_40)
+    and @lists_region(sample.region)
+  not sample.is_struck and not is_inside
+}
+
 // What counts by SPEC.md's words, with none of the program's code: stations such as "K1A on 20m",
 // and regions such as "R1". The logs are in order of name.
-pub fn model_count(logs: [List<Sample>]) -> (List<Text>, List<Text>) {
+pub fn model_count(
+  logs: [List<Sample>],
+  rules: SampleRules = SampleRules {},
+) -> (List<Text>, List<Text>) {
   var worked = List<Text>(), regions = List<Text>()
   for minute in 0..=2 {
     for log in logs {
       for sample in log {
         slot = "K{sample.station}A on {if sample.is_on_40 { 40 } else { 20 }}m"
         if sample.minute != minute or sample.is_struck or worked.has(slot) { continue }
+        if rules.excludes(sample) { continue }
         worked.push(slot)
         regions.push_unique("R{sample.region}")
       }
@@ -45,7 +94,7 @@ pub fn model_count(logs: [List<Sample>]) -> (List<Text>, List<Text>) {
   (worked, regions)
 }
 
-pub fn model_score(logs: [List<Sample>]) -> Int {
-  (worked, regions) = model_count(logs)
+pub fn model_score(logs: [List<Sample>], rules: SampleRules = SampleRules {}) -> Int {
+  (worked, regions) = model_count(logs, rules)
   worked.size * regions.size
 }

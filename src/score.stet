@@ -1,6 +1,7 @@
 // Which contact gets the credit for each station and band, and the score that follows from that.
 import ./contact { Contact, Slot }
 import ./logbook { Logbook }
+import ./rules { Rules }
 
 // Each operator's log, by its file's name.
 pub type Logs = Map<Text, Logbook>
@@ -13,22 +14,22 @@ pub data Tally { credits: Map<Slot, Entry>, regions: Set<Text> }
 // A point for each credited contact, multiplied by the number of regions among those contacts.
 pub fn Tally.score(self) -> Int { @credits.size * @regions.size }
 
-pub fn count(logs: Logs) -> Tally {
-  claim is_count_of(result, logs)
+pub fn count(logs: Logs, rules: Rules) -> Tally {
+  claim is_count_of(result, logs, rules)
 
-  credits = award_credits(logs)
+  credits = award_credits(logs, rules)
   var regions = Set<Text>()
   for _, credit in credits { regions.add(credit.contact.region) }
   Tally { credits, regions }
 }
 
-fn award_credits(logs: Logs) -> Map<Slot, Entry> {
-  claim is_fair(result, logs)
+fn award_credits(logs: Logs, rules: Rules) -> Map<Slot, Entry> {
+  claim is_fair(result, logs, rules)
 
   var credits = Map<Slot, Entry>()
   for name, log in logs {
     for position, contact in log.contacts {
-      if contact.is_struck { continue }
+      if contact.is_struck or rules.exclusion(contact) is not none { continue }
       entry = Entry { log: name, position, contact }
       if credits.get(contact.slot) is some(holder) and not entry.outranks(holder) { continue }
       credits[contact.slot] = entry
@@ -46,28 +47,33 @@ fn Entry.outranks(self, other: Entry) -> Bool {
 }
 
 // The credits are fair, and the regions are exactly those of the credited contacts.
-pub spec fn is_count_of(tally: Tally, logs: Logs) -> Bool {
-  is_fair(tally.credits, logs)
+pub spec fn is_count_of(tally: Tally, logs: Logs, rules: Rules) -> Bool {
+  is_fair(tally.credits, logs, rules)
     and (every _, credit in tally.credits { tally.regions.has(credit.contact.region) })
     and every region in tally.regions {
       any _, credit in tally.credits { credit.contact.region == region }
     }
 }
 
-// Every credit is for a contact that's in the logs and isn't struck out. For every such contact,
-// its slot's credit has gone to it or to one that comes before it.
-pub spec fn is_fair(credits: Map<Slot, Entry>, logs: Logs) -> Bool {
-  (every slot, credit in credits { credit.contact.slot == slot and is_eligible(credit, logs) })
+// Every credit is for a contact that's in the logs, isn't struck out and is within the rules. For
+// every such contact, its slot's credit has gone to it or to one that comes before it.
+pub spec fn is_fair(credits: Map<Slot, Entry>, logs: Logs, rules: Rules) -> Bool {
+  (every slot, credit in credits {
+    credit.contact.slot == slot and is_eligible(credit, logs, rules)
+  })
     and every name, log in logs {
-      every position, contact in log.contacts { is_covered(credits, name, position, contact) }
+      every position, contact in log.contacts {
+        not rules.admits(contact) or is_covered(credits, name, position, contact)
+      }
     }
 }
 
-spec fn is_eligible(entry: Entry, logs: Logs) -> Bool {
+spec fn is_eligible(entry: Entry, logs: Logs, rules: Rules) -> Bool {
   logs.get(entry.log) is some(log)
     and entry.position < log.contacts.size
     and log.contacts[entry.position] == entry.contact
     and not entry.contact.is_struck
+    and rules.admits(entry.contact)
 }
 
 spec fn is_covered(credits: Map<Slot, Entry>, log: Text, position: Int, contact: Contact) -> Bool {
@@ -79,18 +85,23 @@ spec fn is_covered(credits: Map<Slot, Entry>, log: Text, position: Int, contact:
 }
 
 // There's only one fair way to give out the credits, whatever order the logs were read in.
-pub proof fn ties_have_one_outcome(logs: Logs, a: Map<Slot, Entry>, b: Map<Slot, Entry>) {
-  require is_fair(a, logs), is_fair(b, logs)
+pub proof fn ties_have_one_outcome(
+  logs: Logs,
+  rules: Rules,
+  a: Map<Slot, Entry>,
+  b: Map<Slot, Entry>,
+) {
+  require is_fair(a, logs, rules), is_fair(b, logs, rules)
   claim every slot: Slot { a.get(slot) == b.get(slot) }
 }
 
-// So the same logs have only one tally.
-pub proof fn one_tally(logs: Logs, a: Tally, same_logs: Logs, b: Tally) {
-  require logs == same_logs, is_count_of(a, logs), is_count_of(b, same_logs)
+// So the same logs and rules have only one tally.
+pub proof fn one_tally(rules: Rules, logs: Logs, a: Tally, same_logs: Logs, b: Tally) {
+  require logs == same_logs, is_count_of(a, logs, rules), is_count_of(b, same_logs, rules)
   claim a == b
 
-  prove is_fair(b.credits, logs)
+  prove is_fair(b.credits, logs, rules)
 
-  ties_have_one_outcome(logs, a.credits, b.credits)
+  ties_have_one_outcome(logs, rules, a.credits, b.credits)
   prove every region: Text { a.regions.has(region) == b.regions.has(region) }
 }

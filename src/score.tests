@@ -1,14 +1,15 @@
-import ./samples { Sample, file_of_samples, log_of, model_score }
+import ./rules_file
+import ./samples { Sample, SampleRules, file_of_samples, log_of, model_score }
 
-fn tally_of(ann: [Str], bob: [Str]) -> Tally {
-  count(Map.of_pairs([("bob", log_of(bob)), ("ann", log_of(ann))]))
+fn tally_of(ann: [Str], bob: [Str], rules: Str = "") -> Tally {
+  count(Map.of_pairs([("bob", log_of(bob)), ("ann", log_of(ann))]), rules_file.parse(rules))
 }
 
 fn holders(tally: Tally) -> List<Text> {
   tally.credits.map((slot, credit) => "{slot.describe()}: {credit.log} {credit.position}").sorted()
 }
 
-test "no contacts score nothing" { expect count(Map()).score() == 0 }
+test "no contacts score nothing" { expect count(Map(), Rules {}).score() == 0 }
 
 test "a station counts once on each band, and a region once in all" {
   tally = tally_of(["1201 20 K1A MA", "1202 40 K1A MA"], ["1200 20 K1A MA", "1203 20 K2A NY"])
@@ -26,13 +27,24 @@ test "neither a duplicate nor a struck contact brings a region" {
   expect tally.regions.keys() == ["MA"]
 }
 
-test "the score matches a plain model, in either order" (ann: List<Sample>, bob: List<Sample>) {
+test "an excluded contact earns nothing, and doesn't block a later one" {
+  tally = tally_of(["1200 20 K1A NU", "1201 20 K2A NU"], ["1202 20 K1A NY"], "regions NY")
+  expect holders(tally) == ["K1A on 20m: bob 0"] and tally.score() == 1
+}
+
+test "the score matches a plain model, in either order" (
+  ann: List<Sample>,
+  bob: List<Sample>,
+  contest: SampleRules,
+) {
   pairs: List<(Text, Logbook)> = [
     ("ann", logbook.parse(file_of_samples(ann))),
     ("bob", logbook.parse(file_of_samples(bob))),
   ]
 
-  tally = count(Map.of_pairs(pairs))
-  expect tally.score() == model_score([ann, bob])
-  expect count(Map.of_pairs(pairs.reversed())) == tally
+  given = each(SampleRules {}, contest)
+  rules = rules_file.parse(given.file())
+  tally = count(Map.of_pairs(pairs), rules)
+  expect tally.score() == model_score([ann, bob], given)
+  expect count(Map.of_pairs(pairs.reversed()), rules) == tally
 }
