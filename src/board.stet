@@ -5,7 +5,7 @@ import unicode
 import ./club { Club }
 import ./contact { Band, Contact, Slot }
 import ./logbook { Logbook }
-import ./rules { Rules }
+import ./rules { Multiplier, Rules }
 import ./score { Entry, Logs, Tally }
 
 pub data Board {
@@ -37,11 +37,11 @@ pub fn Board.new(club: Club, file_warnings: [Warning]) -> Board {
   Board {
     score: tally.score(),
     contacts: tally.credits.size,
-    regions: tally.regions.keys().sorted(),
+    regions: region_names(tally.regions),
     bands: band_rows(tally),
     logs: log_rows(names, logs, club.rules, tally),
     needed_again: by_call(club.needed).map(lost => need(lost)),
-    regions_needed_again: club.needed_regions.keys().sorted(),
+    regions_needed_again: region_names(club.needed_regions),
     warnings: warnings.sorted_by(warning => warning.log[..]),
     has_rules: club.rules.is_given,
   }
@@ -64,8 +64,12 @@ pub spec fn Board.shows(self, club: Club) -> Bool {
     }
 }
 
-spec fn is_list_of(listed: [Text], regions: Set<Text>) -> Bool {
-  listed.size == regions.size and every region: Text { listed.has(region) == regions.has(region) }
+spec fn is_list_of(listed: [Text], regions: Set<Multiplier>) -> Bool {
+  listed.size == regions.size
+    and (every region in regions { listed.has(region.name()) })
+    and every name in listed {
+      any region in regions { name == region.name() }
+    }
 }
 
 spec fn Need.names(self, slot: Slot) -> Bool { @call == slot.call and @band == slot.band.label }
@@ -73,6 +77,12 @@ spec fn Need.names(self, slot: Slot) -> Bool { @call == slot.call and @band == s
 // No two bands have the same label, so a need names just one station and band.
 pub proof fn needs_are_unambiguous(listed: Need, a: Slot, b: Slot) {
   claim if listed.names(a) and listed.names(b) { a == b }
+}
+
+fn region_names(regions: Set<Multiplier>) -> List<Text> {
+  claim is_list_of(result, regions)
+
+  regions.keys().map(region => region.name()).sorted()
 }
 
 fn need(lost: Entry) -> Need {

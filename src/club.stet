@@ -7,7 +7,7 @@ import ./report { Report }
 import ./rewrites {
   Hold, Writer, adds_end_mark, is_logged_after_cut, looks_damaged, looks_unfinished, only_adds,
 }
-import ./rules { Rules }
+import ./rules { Multiplier, Rules }
 import ./score { Entry, Logs, Tally }
 
 pub type Club {
@@ -15,7 +15,7 @@ pub type Club {
   pub readonly rules: Rules,
   pub readonly tally: Tally,
   pub readonly needed: Map<Slot, Entry>,  // with the last contact that had the credit
-  pub readonly needed_regions: Set<Text>,
+  pub readonly needed_regions: Set<Multiplier>,
 }
   // The tally is never out of date.
   claim score.is_count_of(@tally, @logs, @rules)
@@ -35,7 +35,7 @@ pub fn Club.new(take logs: Logs, take rules: Rules = Rules {}) -> Club {
 }
 
 // The tally isn't saved, since it's counted again from the logs.
-pub data Saved { logs: Logs, needed: Map<Slot, Entry>, needed_regions: Set<Text> }
+pub data Saved { logs: Logs, needed: Map<Slot, Entry>, needed_regions: Set<Multiplier> }
 pub Saved is Bytes { is_saved = true }
 
 pub fn Club.to_saved(self) -> Saved {
@@ -144,7 +144,7 @@ pub fn Club.offer(edit self, name: Text, found: Logbook, writer: Writer) -> Outc
     @has_known(slot) == ((old self).has_known(slot) or @tally.credits.has(slot))
   }
 
-  claim every region: Text {
+  claim every region: Multiplier {
     @has_known_region(region) == ((old self).has_known_region(region) or @tally.regions.has(region))
   }
 
@@ -170,7 +170,7 @@ pub fn Club.offer(edit self, name: Text, found: Logbook, writer: Writer) -> Outc
 
 spec fn Club.has_known(self, slot: Slot) -> Bool { @tally.credits.has(slot) or @needed.has(slot) }
 
-spec fn Club.has_known_region(self, region: Text) -> Bool {
+spec fn Club.has_known_region(self, region: Multiplier) -> Bool {
   @tally.regions.has(region) or @needed_regions.has(region)
 }
 

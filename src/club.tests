@@ -13,13 +13,13 @@ test "credit passes down the line, and then the station is needed again until it
 
   expect club.give("ann", ["X 1200 20 K1A MA"]) is :accepted(_)
   expect club.tally.credits.values().map(credit => credit.log) == ["bob"]
-  expect club.needs().is_empty() and club.needed_regions.keys() == ["MA"]
+  expect club.needs().is_empty() and club.needed_regions.map(region => region.name()) == ["MA"]
 
   expect club.give("bob", [end]) is :accepted(_)
   expect club.needs() == ["K1A on 20m"] and club.tally.score() == 0
 
   expect club.give("cy", ["1300 20 K1A MA"]) is :accepted(_)
-  expect club.needs().is_empty() and club.needed_regions.keys() == ["ME"]
+  expect club.needs().is_empty() and club.needed_regions.map(region => region.name()) == ["ME"]
 }
 
 test "a held version changes nothing, and neither does the same one again" {

@@ -301,7 +301,7 @@ test "a state that an earlier version saved is still read" with scenarios {
     write_file("logs/ann.log", "")
     write_file("out/accepted.state", codec.from_hex(first_layout) else panic("it's hex"))
     _ = start_watching()
-    expect score() == 4 and board().contains("K2A on 20m (NY), was in ann.log")
+    expect score() == 4 and board().contains("K2A on 20m (NY), was in ann.log\n  region NY\n")
     expect board().contains("ann.log: line 2 isn't counted")
   })
 }

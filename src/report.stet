@@ -4,14 +4,15 @@ import ./changes { Change }
 import ./contact { Contact, Slot }
 import ./logbook { Logbook }
 import ./rewrites
+import ./rules { Multiplier }
 import ./score { Entry, Tally }
 
 pub type Effect =
   | duplicate(holder: Entry)
   | credit_passed(from: Entry, to: Entry)
   | needed_again(Slot)
-  | new_region(Text)
-  | region_needed_again(Text)
+  | new_region(Multiplier)
+  | region_needed_again(Multiplier)
 
 // A log's first version isn't listed contact by contact, since it may have thousands.
 pub type Kind = first(contacts: Int) | appended | edited
@@ -48,7 +49,7 @@ pub spec fn Report.announces(self, before: Tally, after: Tally) -> Bool {
       @effects.has(:needed_again(slot))
         == (before.credits.has(slot) and not after.credits.has(slot))
     })
-    and every region: Text {
+    and every region: Multiplier {
       @effects.has(:region_needed_again(region))
         == (before.regions.has(region) and not after.regions.has(region))
     }
@@ -104,13 +105,13 @@ fn credit_effects(log: Str, edits: [Change], before: Tally, after: Tally) -> Lis
 
 fn region_effects(before: Tally, after: Tally) -> List<Effect> {
   claim every effect in result { effect is :new_region(_) | :region_needed_again(_) }
-  claim every region: Text {
+  claim every region: Multiplier {
     result.has(:region_needed_again(region))
       == (before.regions.has(region) and not after.regions.has(region))
   }
 
-  gained = after.regions.difference(before.regions).keys().sorted()
-  lost = before.regions.difference(after.regions).keys().sorted()
+  gained = after.regions.difference(before.regions).keys().sorted_by(region => region.name())
+  lost = before.regions.difference(after.regions).keys().sorted_by(region => region.name())
   gained.map(region => Effect.new_region(region))
     + lost.map(region => Effect.region_needed_again(region))
 }
@@ -147,8 +148,8 @@ fn Effect.describe(self) -> Text {
     :credit_passed(from, to) =>
       "credit for {to.contact.slot.describe()} passes from {place(from)} to {place(to)}"
     :needed_again(slot) => "NEEDED AGAIN: {slot.describe()}"
-    :new_region(region) => "new region {region}"
-    :region_needed_again(region) => "NEEDED AGAIN: region {region}"
+    :new_region(region) => "new region {region.name()}"
+    :region_needed_again(region) => "NEEDED AGAIN: region {region.name()}"
   }
 }
 

@@ -1,4 +1,5 @@
-// A contest's own rules, and which contacts they exclude.
+// A contest's own rules: which contacts they exclude, and what multiplies the score.
+import bytes { Bytes }
 import ./contact { Band, Contact }
 
 // What's none isn't limited.
@@ -9,6 +10,19 @@ pub data Rules {
   regions: Set<Text>? = none,
   is_per_band: Bool = false,
   is_given: Bool = false,  // there's a rules file, though it may limit nothing
+}
+
+// A region as it's counted: on one band under per-band, and otherwise once for them all.
+pub data Multiplier { region: Text, band: Band? = none }
+
+// Before there were rules, just the region was saved.
+pub Multiplier is Bytes {
+  version = 2
+  fn upgrade(take region: Text) -> Multiplier { Multiplier { region } }
+}
+
+pub fn Multiplier.name(self) -> Text {
+  if @band is some(band) { "{@region}/{band.label}" } else { @region }
 }
 
 pub table Exclusion | message: Str {
@@ -27,6 +41,13 @@ pub fn Rules.exclusion(self, contact: Contact) -> Exclusion? {
   if not @allows_band(contact.slot.band) { return :band }
   if not @allows_region(contact.region) { return :region }
   none
+}
+
+pub fn Rules.multiplier(self, contact: Contact) -> Multiplier {
+  claim result.region == contact.region
+  claim if @is_per_band { result.band == contact.slot.band } else { result.band is none }
+
+  Multiplier { region: contact.region, band: if @is_per_band { contact.slot.band } else { none } }
 }
 
 fn Rules.allows_band(self, band: Band) -> Bool { @bands?.has(band) else true }

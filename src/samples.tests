@@ -33,6 +33,7 @@ pub data SampleRules {
   to: Few? = none,
   bands: Set<Bool> = Set(),  // as a Sample's is_on_40
   regions: Set<Few> = Set(),
+  multiplies_per_band: Bool = false,  // only if there are bands
 }
 
 fn band_name(is_on_40: Bool) -> Str {
@@ -44,6 +45,8 @@ fn SampleRules.hours(self) -> (Few?, Few?) {
   if @from is some(from) and @to is some(to) and to < from { (@to, @from) } else { (@from, @to) }
 }
 
+fn SampleRules.is_per_band(self) -> Bool { @multiplies_per_band and not @bands.is_empty() }
+
 pub fn SampleRules.file(self) -> Text {
   var text = ""
   if @hours().0 is some(from) { text.add("from 2027-01-09 120{from}\n") }
@@ -53,6 +56,7 @@ pub fn SampleRules.file(self) -> Text {
   }
 
   for region in @regions { text.add("regions R{region}\n") }
+  if @is_per_band() { text.add("multiply per-band\n") }
   text
 }
 
@@ -73,7 +77,7 @@ pub fn SampleRules.excludes(self, sample: Sample) -> Bool {
 }
 
 // What counts by SPEC.md's words, with none of the program's code: stations such as "K1A on 20m",
-// and regions such as "R1". The logs are in order of name.
+// and regions such as "R1" or "R1/20m". The logs are in order of name.
 pub fn model_count(
   logs: [List<Sample>],
   rules: SampleRules = SampleRules {},
@@ -86,7 +90,8 @@ pub fn model_count(
         if sample.minute != minute or sample.is_struck or worked.has(slot) { continue }
         if rules.excludes(sample) { continue }
         worked.push(slot)
-        regions.push_unique("R{sample.region}")
+        band = if rules.is_per_band() { "/{band_name(sample.is_on_40)}" } else { "" }
+        regions.push_unique("R{sample.region}{band}")
       }
     }
   }

@@ -1,7 +1,7 @@
 // Which contact gets the credit for each station and band, and the score that follows from that.
 import ./contact { Contact, Slot }
 import ./logbook { Logbook }
-import ./rules { Rules }
+import ./rules { Multiplier, Rules }
 
 // Each operator's log, by its file's name.
 pub type Logs = Map<Text, Logbook>
@@ -9,7 +9,7 @@ pub type Logs = Map<Text, Logbook>
 // A contact, and where it is: the name of its log, and its position among that log's contacts.
 pub data Entry { log: Text, position: Size, contact: Contact }
 
-pub data Tally { credits: Map<Slot, Entry>, regions: Set<Text> }
+pub data Tally { credits: Map<Slot, Entry>, regions: Set<Multiplier> }
 
 // A point for each credited contact, multiplied by the number of regions among those contacts.
 pub fn Tally.score(self) -> Int { @credits.size * @regions.size }
@@ -18,8 +18,8 @@ pub fn count(logs: Logs, rules: Rules) -> Tally {
   claim is_count_of(result, logs, rules)
 
   credits = award_credits(logs, rules)
-  var regions = Set<Text>()
-  for _, credit in credits { regions.add(credit.contact.region) }
+  var regions = Set<Multiplier>()
+  for _, credit in credits { regions.add(rules.multiplier(credit.contact)) }
   Tally { credits, regions }
 }
 
@@ -49,9 +49,9 @@ fn Entry.outranks(self, other: Entry) -> Bool {
 // The credits are fair, and the regions are exactly those of the credited contacts.
 pub spec fn is_count_of(tally: Tally, logs: Logs, rules: Rules) -> Bool {
   is_fair(tally.credits, logs, rules)
-    and (every _, credit in tally.credits { tally.regions.has(credit.contact.region) })
+    and (every _, credit in tally.credits { tally.regions.has(rules.multiplier(credit.contact)) })
     and every region in tally.regions {
-      any _, credit in tally.credits { credit.contact.region == region }
+      any _, credit in tally.credits { rules.multiplier(credit.contact) == region }
     }
 }
 
@@ -103,5 +103,5 @@ pub proof fn one_tally(rules: Rules, logs: Logs, a: Tally, same_logs: Logs, b: T
   prove is_fair(b.credits, logs, rules)
 
   ties_have_one_outcome(logs, rules, a.credits, b.credits)
-  prove every region: Text { a.regions.has(region) == b.regions.has(region) }
+  prove every region: Multiplier { a.regions.has(region) == b.regions.has(region) }
 }

@@ -24,12 +24,19 @@ test "a tie goes to the first log by name, and then to the earlier line" {
 
 test "neither a duplicate nor a struck contact brings a region" {
   tally = tally_of(["X 1200 20 K1A ME", "1201 20 K1A MA", "1202 20 K1A NH"], [])
-  expect tally.regions.keys() == ["MA"]
+  expect tally.regions.map(region => region.name()) == ["MA"]
 }
 
 test "an excluded contact earns nothing, and doesn't block a later one" {
   tally = tally_of(["1200 20 K1A NU", "1201 20 K2A NU"], ["1202 20 K1A NY"], "regions NY")
   expect holders(tally) == ["K1A on 20m: bob 0"] and tally.score() == 1
+}
+
+test "under per-band, a region multiplies once on each band" {
+  ann: List<Str> = ["1200 20 K1A MA", "1201 40 K1A MA", "1202 20 K2A MA"]
+  tally = tally_of(ann, [], "bands 40m 20m\nmultiply per-band")
+  expect tally.regions.map(region => region.name()) == ["MA/20m", "MA/40m"]
+  expect tally.score() == 3 * 2
 }
 
 test "the score matches a plain model, in either order" (
