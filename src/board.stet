@@ -12,6 +12,7 @@ pub data Board {
   score: Int,
   contacts: Int,
   regions: List<Text>,
+  missing_regions: List<Text>,
   bands: List<BandRow>,
   logs: List<LogRow>,
   needed_again: List<Need>,
@@ -38,6 +39,7 @@ pub fn Board.new(club: Club, file_warnings: [Warning]) -> Board {
     score: tally.score(),
     contacts: tally.credits.size,
     regions: region_names(tally.regions),
+    missing_regions: region_names(club.rules.listed_multipliers().difference(tally.regions)),
     bands: band_rows(tally),
     logs: log_rows(names, logs, club.rules, tally),
     needed_again: by_call(club.needed).map(lost => need(lost)),
@@ -158,6 +160,7 @@ pub fn Board.to_text(self) -> Text {
     text.add("Regions: {@regions.join(" ")}\n")
   }
 
+  if not @missing_regions.is_empty() { text.add("Missing: {@missing_regions.join(" ")}\n") }
   if not @logs.is_empty() { text.add("\n{log_table(@logs, @has_rules)}") }
   needs = @needed_again.map(need => need.describe())
     + @regions_needed_again.map(region => "region {region}")

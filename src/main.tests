@@ -539,3 +539,132 @@ test "count prints no board if its rules are bad or can't be read" with scenario
     expect unread.exit_code == 1 and unread.stdout == ""
   })
 }
+
+const sprint = "# Winter Sprint\nfrom 2027-01-09 1200\nto 2027-01-09 2359\nbands 40m 20m\n"
+  + "regions CT MA NY\n"
+
+test "credit passes over excluded contacts, and missing regions are listed, just with rules"
+    with scenarios {
+  ann = """
+    QSO: 14025 CW 2026-01-09 1200 W1AW 599 CT K1AB 599 MA
+    QSO: 14025 CW 2027-01-09 1201 W1AW 599 CT K2CD 599 NU
+    QSO:  7025 CW 2027-01-09 1205 W1AW 599 CT K1AB 599 MA
+
+    """
+  bob = """
+    QSO: 14030 CW 2027-01-09 1210 W1AW 599 CT K1AB 599 MA
+    QSO: 14030 CW 2027-01-09 1211 W1AW 599 CT K2CD 599 NY
+    QSO:  7030 CW 2027-01-09 1212 W1AW 599 CT K1AB 599 MA
+
+    """
+  with_rules = """
+    Score: 6 (3 contacts x 2 regions)
+    Bands: 40m 1, 20m 2
+    Regions: MA NY
+    Missing: CT
+
+    Log      Credited  Duplicates  Struck  Excluded
+    ann.log         1           0       0         2
+    bob.log         2           1       0         0
+
+    Warnings:
+      ann.log: K1AB on 20m (MA, 2026-01-09 1200) is excluded: it's outside the contest's hours
+      ann.log: K2CD on 20m (NU, 2027-01-09 1201) is excluded: its region isn't in the contest
+    """
+  without = """
+    Score: 6 (3 contacts x 2 regions)
+    Bands: 40m 1, 20m 2
+    Regions: MA NU
+
+    Log      Credited  Duplicates  Struck
+    ann.log         3           0       0
+    bob.log         0           3       0
+    """
+  if each(true, false) {
+    expect_count(sprint, ann, bob, with_rules)
+  } else {
+    expect_count(none, ann, bob, without)
+  }
+}
+
+test "under per-band, regions that count and those that are missing have their bands"
+    with scenarios {
+  ann = """
+    QSO: 14025 CW 2027-01-09 1200 W1AW 599 CT K1AB 599 MA
+    QSO:  7025 CW 2027-01-09 1201 W1AW 599 CT K1AB 599 MA
+    QSO: 14025 CW 2027-01-09 1202 W1AW 599 CT K2CD 599 NY
+    QSO: 14025 CW 2027-01-09 1203 W1AW 599 CT K1EF 599 MA
+    X-QSO:  7025 CW 2027-01-09 1204 W1AW 599 CT K2CD 599 NY
+
+    """
+  bob = "QSO: 14030 CW 2027-01-09 1202 W1AW 599 CT K2CD 599 CT\n"
+  board = """
+    Score: 12 (4 contacts x 3 regions)
+    Bands: 40m 1, 20m 3
+    Regions: MA/20m MA/40m NY/20m
+    Missing: CT/20m CT/40m NY/40m
+
+    Log      Credited  Duplicates  Struck  Excluded
+    ann.log         4           0       1         0
+    bob.log         0           1       0         0
+    """
+  expect_count(sprint + "multiply per-band\n", ann, bob, board)
+}
+
+test "listed zones are read as in logs, and sorted as text" with scenarios {
+  ann = """
+    QSO: 14025 CW 2027-01-09 1200 W1AW 599 CT K1AB 599 5
+    QSO:  7025 CW 2027-01-09 1201 W1AW 599 CT G4AB 599 014
+    QSO:  7025 CW 2027-01-09 1202 W1AW 599 CT JA1AB 599 52
+
+    """
+  board = """
+    Score: 4 (2 contacts x 2 regions)
+    Bands: 40m 1, 20m 1
+    Regions: 14 5
+    Missing: 25 3
+
+    Log      Credited  Duplicates  Struck  Excluded
+    ann.log         2           0       0         1
+
+    Warnings:
+      ann.log: JA1AB on 40m (52, 2027-01-09 1202) is excluded: its region isn't in the contest
+    """
+  expect_count("regions 05 14 25 03\n", ann, none, board)
+}
+
+test "only the first ten excluded contacts are listed, after the bad lines" with scenarios {
+  calls = "ABCDEFGHIJK".char_list().map(letter => "K1A{letter}")
+  var ann = ""
+  var board = """
+    Score: 0 (0 contacts x 0 regions)
+    Missing: MA
+
+    Log      Credited  Duplicates  Struck  Excluded
+    ann.log         0           0       0        11
+
+    Warnings:
+      ann.log: line 12 isn't counted: it needs a call and an exchange of the same length for each side
+
+    """
+  for minute, call in calls {
+    ann.add(file(["{1200 + minute} 40 {call} MA"]))
+    contact = "{call} on 40m (MA, 2027-01-09 {1200 + minute})"
+    if minute < 10 {
+      board.add("  ann.log: {contact} is excluded: its band isn't in the contest\n")
+    }
+  }
+
+  board.add("  ann.log: more contacts are excluded too")
+  expect_count("bands 20m\nregions MA\n", ann + "QSO: oops\n", none, board)
+}
+
+test "with no rules, the JSON still has missing regions and excluded contacts" with scenarios {
+  with_logs(() => {
+    _ = start_watching()
+    published = json.parse(read_file("out/score.json") else "")
+    expect published.at("missing_regions").json() == "[]"
+    expect published.at("logs").item(0).at("excluded").int() == 0
+    expect not published.root().json().contains("rules")
+  })
+}

@@ -50,6 +50,26 @@ pub fn Rules.multiplier(self, contact: Contact) -> Multiplier {
   Multiplier { region: contact.region, band: if @is_per_band { contact.slot.band } else { none } }
 }
 
+// Every listed region, which under per-band is paired with each listed band.
+pub fn Rules.listed_multipliers(self) -> Set<Multiplier> {
+  claim every each: Multiplier {
+    result.has(each) == (@regions is not none and @can_count(each))
+  }
+
+  var listed = Set<Multiplier>()
+  regions = @regions else return listed
+  var bands: List<Band?> = [none]
+  if @is_per_band {
+    bands = Band.all.filter(band => @allows_band(band)).map(band => some(band))
+  }
+
+  for region in regions {
+    for band in bands { listed.add(Multiplier { region, band }) }
+  }
+
+  listed
+}
+
 fn Rules.allows_band(self, band: Band) -> Bool { @bands?.has(band) else true }
 fn Rules.allows_region(self, region: Text) -> Bool { @regions?.has(region) else true }
 
@@ -57,6 +77,24 @@ fn Rules.allows_region(self, region: Text) -> Bool { @regions?.has(region) else 
 pub spec fn Rules.admits(self, contact: Contact) -> Bool {
   (if @from is some(from) { from <= contact.time })
     and (if @to is some(to) { contact.time <= to })
-    and (if @bands is some(bands) { bands.has(contact.slot.band) })
-    and if @regions is some(regions) { regions.has(contact.region) }
+    and @lists_band(contact.slot.band)
+    and @lists_region(contact.region)
+}
+
+// Its region is listed. It has a listed band under per-band, and otherwise no band.
+pub spec fn Rules.can_count(self, multiplier: Multiplier) -> Bool {
+  @lists_region(multiplier.region)
+    and if multiplier.band is some(band) {
+      @is_per_band and @lists_band(band)
+    } else {
+      not @is_per_band
+    }
+}
+
+pub spec fn Rules.lists_band(self, band: Band) -> Bool {
+  if @bands is some(bands) { bands.has(band) }
+}
+
+spec fn Rules.lists_region(self, region: Text) -> Bool {
+  if @regions is some(regions) { regions.has(region) }
 }
