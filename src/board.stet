@@ -34,34 +34,45 @@ pub fn Board.new(club: Club, file_warnings: [Warning]) -> Board {
   logs = club.logs
   tally = club.tally
   names = logs.keys().sorted()
-  warnings = names.flat_map(name => log_warnings(name, logs[name], club.rules)) + file_warnings
+  rules = club.rules
+  needed = club.needed.filter((slot, _) => rules.allows_band(slot.band))
+  warnings = names.flat_map(name => log_warnings(name, logs[name], rules)) + file_warnings
   Board {
     score: tally.score(),
     contacts: tally.credits.size,
     regions: region_names(tally.regions),
-    missing_regions: region_names(club.rules.listed_multipliers().difference(tally.regions)),
+    missing_regions: region_names(rules.listed_multipliers().difference(tally.regions)),
     bands: band_rows(tally),
-    logs: log_rows(names, logs, club.rules, tally),
-    needed_again: by_call(club.needed).map(lost => need(lost)),
-    regions_needed_again: region_names(club.needed_regions),
+    logs: log_rows(names, logs, rules, tally),
+    needed_again: by_call(needed).map(lost => need(lost)),
+    regions_needed_again: region_names(club.needed_regions.filter(region => rules.allows(region))),
     warnings: warnings.sorted_by(warning => warning.log[..]),
-    has_rules: club.rules.is_given,
+    has_rules: rules.is_given,
   }
 }
 
-// The board has the club's score, and lists each station and region that's needed again, once.
+// The board has the club's score, and lists each station and region that's needed again and within
+// the rules, once.
 pub spec fn Board.shows(self, club: Club) -> Bool {
   @score == club.tally.credits.size * club.tally.regions.size
     and @contacts == club.tally.credits.size
     and is_list_of(@regions, club.tally.regions)
-    and is_list_of(@regions_needed_again, club.needed_regions)
-    and @needed_again.size == club.needed.size
+    and is_list_of(
+      @regions_needed_again,
+      club.needed_regions.filter(region => club.rules.can_count(region)),
+    )
+    and @needed_again.size == club.needed.count((slot, _) => club.rules.lists_band(slot.band))
     and (every slot, _ in club.needed {
-      any listed in @needed_again { listed.names(slot) }
+      if club.rules.lists_band(slot.band) {
+        any listed in @needed_again { listed.names(slot) }
+      }
     })
     and every listed in @needed_again {
       any slot, lost in club.needed {
-        listed.names(slot) and listed.region == lost.contact.region and listed.was_in == lost.log
+        club.rules.lists_band(slot.band)
+          and listed.names(slot)
+          and listed.region == lost.contact.region
+          and listed.was_in == lost.log
       }
     }
 }

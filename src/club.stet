@@ -10,6 +10,7 @@ import ./rewrites {
 import ./rules { Multiplier, Rules }
 import ./score { Entry, Logs, Tally }
 
+// The needs include those that the rules put out of reach, since later rules may allow them again.
 pub type Club {
   pub readonly logs: Logs,
   pub readonly rules: Rules,
@@ -34,32 +35,42 @@ pub fn Club.new(take logs: Logs, take rules: Rules = Rules {}) -> Club {
   Club { logs, rules, tally, needed: Map(), needed_regions: Set() }
 }
 
-// The tally isn't saved, since it's counted again from the logs.
-pub data Saved { logs: Logs, needed: Map<Slot, Entry>, needed_regions: Set<Multiplier> }
+// The tally isn't saved, since it's counted again from the logs. The rules are, so that a restart
+// under others can tell what used to count.
+pub data Saved {
+  logs: Logs,
+  needed: Map<Slot, Entry>,
+  needed_regions: Set<Multiplier>,
+  rules: Rules = Rules {},
+}
+
 pub Saved is Bytes { is_saved = true }
 
 pub fn Club.to_saved(self) -> Saved {
   claim @matches(result)
 
-  Saved { logs: @logs, needed: @needed, needed_regions: @needed_regions }
+  Saved { logs: @logs, needed: @needed, needed_regions: @needed_regions, rules: @rules }
 }
 
 // Returns none if the needs contradict the logs, as they never do in what we saved.
 pub fn Club.restore(take saved: Saved) -> Club? {
   claim if result is some(club) { club.matches(old saved) }
 
-  Saved { logs, needed, needed_regions } = take saved
-  tally = score.count(logs, Rules {})
+  Saved { logs, needed, needed_regions, rules } = take saved
+  tally = score.count(logs, rules)
   if needed.any((slot, lost) => tally.credits.has(slot) or lost.contact.slot != slot) {
     return none
   }
 
   if needed_regions.any(region => tally.regions.has(region)) { return none }
-  Club { logs, rules: Rules {}, tally, needed, needed_regions }
+  Club { logs, rules, tally, needed, needed_regions }
 }
 
 pub spec fn Club.matches(self, saved: Saved) -> Bool {
-  @logs == saved.logs and @needed == saved.needed and @needed_regions == saved.needed_regions
+  @logs == saved.logs
+    and @rules == saved.rules
+    and @needed == saved.needed
+    and @needed_regions == saved.needed_regions
 }
 
 pub proof fn saved_reads_back(club: Club) {
@@ -69,11 +80,12 @@ pub proof fn saved_reads_back(club: Club) {
   }
 }
 
-// What's saved can always be restored, and gives the same logs, needs, credits and regions.
+// What's saved can always be restored, and gives the same logs, rules, needs, credits and regions.
 pub proof fn restart_changes_nothing(club: Club, saved: Saved) {
   require club.matches(saved)
   claim Club.restore(saved) is some(restored)
     and restored.logs == club.logs
+    and restored.rules == club.rules
     and restored.needed == club.needed
     and restored.needed_regions == club.needed_regions
     and restored.tally == club.tally
@@ -87,7 +99,17 @@ pub proof fn restart_changes_nothing(club: Club, saved: Saved) {
   )
 }
 
-// Those that are struck out are among them.
+// Counts the same logs afresh under other rules.
+pub fn Club.change_rules(edit self, rules: Rules) {
+  claim @rules == rules and identical(@logs, old @logs)
+  claim @remembers(old self)
+
+  @rules = rules
+  before = replace(edit @tally, score.count(@logs, @rules))
+  update_needs(edit @needed, edit @needed_regions, before, @tally)
+}
+
+// Those that are struck out or excluded are among them.
 pub fn Club.has_contacts_in(self, name: Text) -> Bool {
   @logs.get(name) is some(log) and not log.contacts.is_empty()
 }
@@ -139,15 +161,12 @@ pub fn Club.offer(edit self, name: Text, found: Logbook, writer: Writer) -> Outc
   // A contact whose line has been broken isn't taken for a deleted or corrected one.
   claim if (old @logs).get(name) is some(was) and looks_damaged(was, found) { result is :held(_) }
 
-  // Whatever has ever counted still counts, or is listed as needed again. Nothing else is listed.
-  claim every slot: Slot {
-    @has_known(slot) == ((old self).has_known(slot) or @tally.credits.has(slot))
-  }
+  // The rules have no say in what's held.
+  claim (result is :held(_))
+    == ((old @logs).get(name) is some(was) and rewrites.judge(was, found, writer) is :hold(_))
+  claim identical(@rules, old @rules)
 
-  claim every region: Multiplier {
-    @has_known_region(region) == ((old self).has_known_region(region) or @tally.regions.has(region))
-  }
-
+  claim @remembers(old self)
   claim if result is :accepted(report) { report.announces(old @tally, @tally) }
 
   if @logs.get(name) is some(accepted) {
@@ -158,14 +177,32 @@ pub fn Club.offer(edit self, name: Text, found: Logbook, writer: Writer) -> Outc
   previous = copy @logs.get(name)
   @logs[name] = found
   before = replace(edit @tally, score.count(@logs, @rules))
+  update_needs(edit @needed, edit @needed_regions, before, @tally)
+  :accepted(Report.new(name, previous, found, before, @tally))
+}
 
-  @needed.retain((slot, _) => not @tally.credits.has(slot))
+fn update_needs(
+  edit needed: Map<Slot, Entry>,
+  edit regions: Set<Multiplier>,
+  before: Tally,
+  after: Tally,
+) {
+  needed.retain((slot, _) => not after.credits.has(slot))
   for slot, credit in before.credits {
-    if not @tally.credits.has(slot) { @needed[slot] = credit }
+    if not after.credits.has(slot) { needed[slot] = credit }
   }
 
-  @needed_regions = @needed_regions.union(before.regions).difference(@tally.regions)
-  :accepted(Report.new(name, previous, found, before, @tally))
+  regions = regions.union(before.regions).difference(after.regions)
+}
+
+// Whatever has ever counted still counts, or is kept as needed again. Nothing else is kept.
+spec fn Club.remembers(self, earlier: Club) -> Bool {
+  (every slot: Slot {
+    @has_known(slot) == (earlier.has_known(slot) or @tally.credits.has(slot))
+  })
+    and every region: Multiplier {
+      @has_known_region(region) == (earlier.has_known_region(region) or @tally.regions.has(region))
+    }
 }
 
 spec fn Club.has_known(self, slot: Slot) -> Bool { @tally.credits.has(slot) or @needed.has(slot) }

@@ -1,4 +1,6 @@
 import ./logbook
+import ./board { Board }
+import ./rules_file
 import ./samples { Few, Sample, file_of_samples, log_of, model_score }
 
 const end = "END-OF-LOG:"
@@ -65,4 +67,50 @@ test "saved needs that contradict the logs, or themselves, are refused" {
   expect Club.restore(Saved { ..saved, logs: counted, needed_regions: Set() }) is none
   expect Club.restore(Saved { ..saved, logs: counted, needed: Map() }) is none
   expect Club.restore(Saved { ..saved, needed: misfiled }) is none
+}
+
+// Saves the club, and restores it under these rules.
+fn Club.restart(edit self, rules: Str) {
+  saved = bytes.try_decode<Saved>(bytes.encode(@to_saved())) else panic("it reads back")
+  self = Club.restore(saved) else panic("it can be restored")
+  @change_rules(rules_file.parse(rules))
+}
+
+fn Club.shown_needs(self) -> List<Text> {
+  shown = Board.new(self, [])
+  shown.needed_again.map(need => "{need.call} on {need.band}") + shown.regions_needed_again
+}
+
+test "what new rules exclude is needed again, unless it's out of their reach" {
+  var club = Club.new(Map())
+  _ = club.give("ann", ["1200 20 K1A MA", "1201 20 K2A NU", "1202 40 K3A NY"])
+  club.restart("bands 20m\nregions MA NY")
+  expect club.shown_needs() == ["K2A on 20m", "NY"]
+  club.restart("from 2027-01-10 0000")
+  expect club.shown_needs() == ["K1A on 20m", "K2A on 20m", "K3A on 40m", "MA", "NU", "NY"]
+  club.restart("")
+  expect club.shown_needs().is_empty() and club.tally.score() == 9
+}
+
+test "a need that's hidden shows again when the rules allow it" {
+  per_band = "bands 40m 20m\nmultiply per-band"
+  var club = Club.new(Map(), rules_file.parse(per_band))
+  _ = club.give("ann", ["1200 20 K1A NY", "1201 40 K1A NY"])
+  _ = club.give("ann", ["X 1200 20 K1A NY", "1201 40 K1A NY"])
+  expect club.shown_needs() == ["K1A on 20m", "NY/20m"]
+
+  club.restart("bands 40m\nmultiply per-band")
+  expect club.shown_needs().is_empty()
+  club.restart("")
+  expect club.shown_needs() == ["K1A on 20m"]
+  _ = club.give("ann", ["X 1200 20 K1A NY", "X 1201 40 K1A NY"])
+  expect club.shown_needs() == ["K1A on 40m", "K1A on 20m", "NY"]
+  club.restart(per_band)
+  expect club.shown_needs() == ["K1A on 40m", "K1A on 20m", "NY/20m", "NY/40m"]
+}
+
+test "the loss of an excluded contact is held like any other" {
+  var club = Club.new(Map(), rules_file.parse("regions MA"))
+  _ = club.give("ann", ["1200 20 K1A MA", "1201 20 K2A NU"])
+  expect club.give("ann", ["1200 20 K1A MA"]) == :held(:cut_short)
 }

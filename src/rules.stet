@@ -70,7 +70,17 @@ pub fn Rules.listed_multipliers(self) -> Set<Multiplier> {
   listed
 }
 
-fn Rules.allows_band(self, band: Band) -> Bool { @bands?.has(band) else true }
+// Whether some contact could earn it under these rules.
+pub fn Rules.allows(self, multiplier: Multiplier) -> Bool {
+  claim result == @can_count(multiplier)
+
+  @allows_region(multiplier.region) and match multiplier.band {
+    some(band) => @is_per_band and @allows_band(band)
+    none => not @is_per_band
+  }
+}
+
+pub fn Rules.allows_band(self, band: Band) -> Bool { @bands?.has(band) else true }
 fn Rules.allows_region(self, region: Text) -> Bool { @regions?.has(region) else true }
 
 // The contact is within the hours, with both end minutes, and its band and region are listed.
