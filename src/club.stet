@@ -123,7 +123,7 @@ pub fn Club.forget(edit self, name: Text) -> Bool {
 
   // No contact is lost, and so no credit or need changes.
   claim every each_name, log in old @logs { log.contacts.is_empty() or @logs.get(each_name) == log }
-  claim identical(@tally, old @tally)
+  claim identical(@tally, old @tally) and identical(@rules, old @rules)
   claim identical(@needed, old @needed) and identical(@needed_regions, old @needed_regions)
 
   if not @logs.has(name) { return false }
@@ -178,7 +178,7 @@ pub fn Club.offer(edit self, name: Text, found: Logbook, writer: Writer) -> Outc
   @logs[name] = found
   before = replace(edit @tally, score.count(@logs, @rules))
   update_needs(edit @needed, edit @needed_regions, before, @tally)
-  :accepted(Report.new(name, previous, found, before, @tally))
+  :accepted(Report.new(name, previous, found, @rules, before, @tally))
 }
 
 fn update_needs(

@@ -50,7 +50,7 @@ pub fn Follower.see(
     other == name or @files.get(other) == (old @files).get(other)
   }
 
-  claim @settle == old @settle
+  claim @settle == old @settle and identical(@club.rules, (old @club).rules)
 
   // The club is offered what was seen, and is told the truth about its writer.
   claim before Club.offer(_, offered, found, writer) {
@@ -131,6 +131,7 @@ pub fn Follower.names(self) -> List<Text> { @club.logs.keys() + @files.keys() }
 pub fn Follower.forget(edit self, name: Text) -> Bool {
   require not @club.has_contacts_in(name)
   claim if not result { identical(@club, old @club) }
+  claim identical(@club.rules, (old @club).rules)
 
   // So a missing file costs no contact and no need this way either.
   claim every each_name, log in (old @club).logs {

@@ -1,4 +1,4 @@
-// clubscore watch LOGS OUT [--settle DURATION] [--poll DURATION]
+// clubscore watch LOGS OUT [--rules FILE] [--settle DURATION] [--poll DURATION]
 // clubscore count LOGS [--rules FILE]
 import cli
 import io
@@ -24,6 +24,7 @@ type Command =
   | count(logs: cli.File, CountOptions)            // score the files as they are now, and exit
 
 data Options {
+  rules: cli.File?,           // the contest's hours, bands and regions
   settle: SettlingTime = 1s,  // how long an edited log has to stay the same
   poll: Interval = 5s,        // how often to read every log
 }
@@ -35,7 +36,11 @@ data CountOptions {
 type Interval = Duration where it > 0s, "has to be more than 0s"
 
 Command is cli.Cli
-Options is cli.Cli { settle as "--settle DURATION", poll as "--poll DURATION" }
+
+Options is cli.Cli {
+  rules as "--rules FILE", settle as "--settle DURATION", poll as "--poll DURATION"
+}
+
 CountOptions is cli.Cli { rules as "--rules FILE" }
 
 fn read_rules(file: cli.File?) -> Rules {
@@ -50,8 +55,8 @@ fn count(path: Path, rules: Rules) {
 
 fn run(command: Command) {
   match command {
-    :watch(logs, out, Options { settle, poll }) =>
-      watcher.watch(logs.path(), out.path(), watcher.Timing { settle, poll })
+    :watch(logs, out, Options { rules, settle, poll }) =>
+      watcher.watch(logs.path(), out.path(), read_rules(rules), watcher.Timing { settle, poll })
     :count(logs, CountOptions { rules }) => count(logs.path(), read_rules(rules))
   }
 }

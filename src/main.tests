@@ -668,3 +668,77 @@ test "with no rules, the JSON still has missing regions and excluded contacts" w
     expect not published.root().json().contains("rules")
   })
 }
+
+test "watch doesn't start, and publishes nothing, if its rules are bad or missing" with scenarios {
+  with_logs(() => {
+    write_file("rules.txt", "from 2027-01-09 1200\nto 2027-01-09 1159\nbands 20m\n")
+    stderr = "clubscore: line 2 of the rules: the contest ends before it begins\n"
+    expect run_command("watch logs out --rules rules.txt") == CommandResult { exit_code: 1, stderr }
+    expect run_command("watch logs out --rules nowhere").exit_code == 1
+    expect not main_host().run_function(() => io.exists("out"))
+  })
+}
+
+test "an excluded contact is warned of, and isn't a duplicate, by the rules as they first were"
+    with scenarios {
+  with_logs(() => {
+    write_file("rules.txt", "regions MA NY PA")
+    process = start_watching("--rules rules.txt")
+    expect board() == run_command("count logs --rules rules.txt").stdout
+    write_file("rules.txt", "")
+    already_printed = process.stdout().size
+    write_file("logs/bob.log", file([
+      "1201 20 K1A MA", "1203 40 K1A MA", "1204 20 K2A NU", "1205 20 K4A NU",
+    ]))
+    wait(10s)
+    expect process.stdout()[already_printed..].replace("2027-01-09 ", "") == """
+      bob.log: appended, score 12 -> 12 (+0)
+        added K2A on 20m (NU, 1204)
+        added K4A on 20m (NU, 1205)
+      warning: bob.log: K2A on 20m (NU, 1204) is excluded: its region isn't in the contest
+      warning: bob.log: K4A on 20m (NU, 1205) is excluded: its region isn't in the contest
+
+      """
+  })
+}
+
+test "an earlier version's state is counted afresh under new rules, and its edit stays held"
+    with scenarios {
+  with_logs(() => {
+    remove_file("logs/bob.log")
+    write_file("logs/ann.log", "")
+    write_file("out/accepted.state", codec.from_hex(first_layout) else panic("it's hex"))
+    write_file("rules.txt", sprint)
+    _ = start_watching("--rules rules.txt")
+    wait(10s)
+    expect score() == 1 and needs_in_text() == ["K2A on 20m", "K3A on 20m", "region NY"]
+    expect board().contains("ann.log: its latest version is held")
+
+    power_loss()
+    _ = start_watching()
+    expect score() == 4 and needs_in_text() == ["K2A on 20m", "region NY"]
+  })
+}
+
+test "whatever fails under the wrong rules, the right ones bring back the same board"
+    with scenarios {
+  with_logs(() => {
+    write_file("right.txt", "bands 40m 20m\nmultiply per-band")
+    write_file("wrong.txt", "bands 40m\nregions MA")
+    _ = start_watching("--rules right.txt")
+    write_file("logs/ann.log", file(["1200 20 K1A MA", "1204 40 K3A PA"]))
+    wait(10s)
+    right = board()
+    expect needs_in_text() == ["K2A on 20m", "region NY/20m"]
+
+    power_loss()
+    wrong = start_command("watch logs out --rules wrong.txt")
+    simulate(() => wait(500ms))
+    wrong.signal(:kill)
+    _ = wrong.wait_for_exit(1m)
+    power_loss()
+    remove_file("out/score.txt")
+    _ = start_watching("--rules right.txt")
+    expect board() == right
+  })
+}

@@ -4,7 +4,7 @@ import ./changes { Change }
 import ./contact { Contact, Slot }
 import ./logbook { Logbook }
 import ./rewrites
-import ./rules { Multiplier }
+import ./rules { Multiplier, Rules }
 import ./score { Entry, Tally }
 
 pub type Effect =
@@ -26,7 +26,14 @@ pub data Report {
   new_score: Int,
 }
 
-pub fn Report.new(log: Str, was: Logbook?, now: Logbook, before: Tally, after: Tally) -> Report {
+pub fn Report.new(
+  log: Str,
+  was: Logbook?,
+  now: Logbook,
+  rules: Rules,
+  before: Tally,
+  after: Tally,
+) -> Report {
   claim result.announces(before, after)
 
   var kind = Kind.first(now.contacts.size), edits = List<Change>()
@@ -35,7 +42,7 @@ pub fn Report.new(log: Str, was: Logbook?, now: Logbook, before: Tally, after: T
     edits = changes.between(earlier.contacts, now.contacts)
   }
 
-  effects = duplicates(log, was?.contacts else [], edits, after)
+  effects = duplicates(log, was?.contacts else [], edits, rules, after)
     + credit_effects(log, edits, before, after)
     + region_effects(before, after)
   Report { log, kind, changes: edits, effects, old_score: before.score(), new_score: after.score() }
@@ -55,7 +62,13 @@ pub spec fn Report.announces(self, before: Tally, after: Tally) -> Bool {
     }
 }
 
-fn duplicates(log: Str, earlier: [Contact], edits: [Change], after: Tally) -> List<Effect> {
+fn duplicates(
+  log: Str,
+  earlier: [Contact],
+  edits: [Change],
+  rules: Rules,
+  after: Tally,
+) -> List<Effect> {
   claim every effect in result { effect is :duplicate(_) }
 
   var effects = List<Effect>(), seen = Set.of(earlier)
@@ -65,7 +78,7 @@ fn duplicates(log: Str, earlier: [Contact], edits: [Change], after: Tally) -> Li
       :removed(_) => continue
     }
 
-    if contact.is_struck { continue }
+    if contact.is_struck or rules.exclusion(contact) is not none { continue }
     holder = after.credits[contact.slot]
     is_credited = holder.log == log and holder.contact == contact and not seen.has(contact)
     if not is_credited { effects.push(:duplicate(holder)) }

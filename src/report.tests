@@ -1,15 +1,23 @@
 import ./logbook
-import ./rules { Rules }
-import ./samples { Sample, file_of_samples, log_of }
+import ./rules_file
+import ./samples { Sample, SampleRules, file_of_samples, log_of }
 
 // What's printed when Ann's log changes, and Bob's doesn't.
-fn printed(was: [Str], now: [Str]) -> List<Text> {
-  report = Report.new("ann", log_of(was), log_of(now), tally_with(was), tally_with(now))
+fn printed(was: [Str], now: [Str], rules_text: Str = "") -> List<Text> {
+  rules = rules_file.parse(rules_text)
+  report = Report.new(
+    "ann",
+    log_of(was),
+    log_of(now),
+    rules,
+    tally_with(was, rules),
+    tally_with(now, rules),
+  )
   report.to_text().replace("2027-01-09 ", "").lines().map(line => copy line)
 }
 
-fn tally_with(ann: [Str]) -> Tally {
-  score.count(Map.of_pairs([("ann", log_of(ann)), ("bob", log_of(["1201 20 K1A ME"]))]), Rules {})
+fn tally_with(ann: [Str], rules: Rules) -> Tally {
+  score.count(Map.of_pairs([("ann", log_of(ann)), ("bob", log_of(["1201 20 K1A ME"]))]), rules)
 }
 
 test "an append says what's new and what's a duplicate" {
@@ -61,16 +69,33 @@ test "a line that's logged twice is a duplicate the second time" {
   ]
 }
 
-test "each appended contact is struck out, credited or reported as a duplicate" (
+test "an edit that excludes a contact has a strike's effects" {
+  rules = "from 2027-01-09 1200\nregions MA ME"
+  was: List<Str> = ["1200 20 K1A MA", "1202 20 K2A MA"]
+  struck = printed(was, ["X 1200 20 K1A MA", "X 1202 20 K2A MA"], rules)
+  excluded = printed(was, ["1159 20 K1A MA", "1202 20 K2A NU"], rules)
+  expect excluded[0] == struck[0] and excluded[3..] == struck[3..] and excluded.size == 7
+}
+
+test "a region that's lost on one band is needed again, though it counts on another" {
+  expect printed(["1202 20 K2A NY"], ["1202 40 K2A NY"], "bands 40m 20m\nmultiply per-band")[2..]
+    == ["  NEEDED AGAIN: K2A on 20m", "  new region NY/40m", "  NEEDED AGAIN: region NY/20m"]
+}
+
+test "each appended contact is struck out, excluded, credited or reported as a duplicate" (
   start: List<Sample>,
   more: List<Sample>,
+  contest: SampleRules,
 ) {
+  given = each(SampleRules {}, contest)
+  rules = rules_file.parse(given.file())
   was = logbook.parse(file_of_samples(start))
   now = logbook.parse(file_of_samples(start + more))
-  after = score.count(Map.of_pairs([("ann", now)]), Rules {})
-  report = Report.new("ann", was, now, score.count(Map.of_pairs([("ann", was)]), Rules {}), after)
+  after = score.count(Map.of_pairs([("ann", now)]), rules)
+  report =
+    Report.new("ann", was, now, rules, score.count(Map.of_pairs([("ann", was)]), rules), after)
 
   credited = after.credits.count((_, credit) => credit.position >= start.size)
   expect report.effects.count(effect => effect is :duplicate(_))
-    == more.count(sample => not sample.is_struck) - credited
+    == more.count(sample => not sample.is_struck and not given.excludes(sample)) - credited
 }

@@ -8,6 +8,7 @@ import ./follower { Follower, SettlingTime }
 import ./log_folder { LogFolder }
 import ./out_folder { OutFolder }
 import ./printer { Print }
+import ./rules { Rules }
 
 pub data Timing { settle: SettlingTime, poll: Duration }
 
@@ -26,7 +27,10 @@ unique type Watcher {
   claim @is_stale or @published is some(shown) and shown.shows(@follower.club)
 
 // Only returns if it can't start, or is canceled.
-pub fn watch(logs: Path, out: Path, timing: Timing) {
+pub fn watch(logs: Path, out: Path, rules: Rules, timing: Timing) {
+  // The rules that were saved never stay in force in place of these.
+  claim before Follower.new(accepted, _) { accepted.rules == rules }
+
   // These two are where the claims on what the follower is told are made.
   claim never uses Follower.see except [Watcher.look_at, Watcher.lose_folder]
 
@@ -37,7 +41,9 @@ pub fn watch(logs: Path, out: Path, timing: Timing) {
 
   _ = LogFolder.open(logs).names()
   out_folder = OutFolder.open(out)
-  follower = Follower.new(out_folder.load(), timing.settle)
+  var club = out_folder.load()
+  club.change_rules(rules)
+  follower = Follower.new(club, timing.settle)
   var watcher = Watcher { logs, events: Events.new(logs), out: out_folder, follower }
   printer.with_printer(
     print => while not tasks.is_canceled() {
