@@ -1,7 +1,7 @@
 import ./logbook
 import ./board { Board }
 import ./rules_file
-import ./samples { Few, Sample, file_of_samples, log_of, model_score }
+import ./samples { Few, Sample, SampleRules, file_of_samples, log_of, model_count, model_score }
 
 const end = "END-OF-LOG:"
 
@@ -113,4 +113,33 @@ test "the loss of an excluded contact is held like any other" {
   var club = Club.new(Map(), rules_file.parse("regions MA"))
   _ = club.give("ann", ["1200 20 K1A MA", "1201 20 K2A NU"])
   expect club.give("ann", ["1200 20 K1A MA"]) == :held(:cut_short)
+}
+
+type Step = rewrite(operator: Few, List<Sample>) | restart(SampleRules)
+
+test "through any edits and changes of rules, the needs shown match a plain model" (
+  steps: List<Step>,
+) {
+  var club = Club.new(Map()), contest = SampleRules {}
+  var logs: List<List<Sample>> = [[], [], []], ever_counted = Set<Text>()
+  for step in steps {
+    match step {
+      :rewrite(operator, samples) => {
+        logs[operator] = samples
+        _ = club.offer("op{operator}", logbook.parse(file_of_samples(samples) + end), :done)
+      }
+      :restart(other) => {
+        contest = other
+        club.restart(other.file())
+      }
+    }
+
+    (worked, regions) = model_count(logs, contest)
+    counting = Set.of(worked + regions.map(region => "region {region}"))
+    ever_counted.add_all(counting)
+    needed = ever_counted.difference(counting).intersection(contest.within_reach())
+    expect club.tally.score() == model_score(logs, contest)
+    expect club.shown_needs().sorted()
+      == needed.map(need => copy need.trim_prefix("region ")).sorted()
+  }
 }

@@ -8,7 +8,7 @@ import server/scenarios {
   CommandResult, HostProcess, main_host, power_loss, set_disk_fault, read_file, remove_file,
   run_command, start_command, wait, write_file,
 }
-import ./samples { Few, Sample, file, file_of_samples, model_count, model_score }
+import ./samples { Few, Sample, SampleRules, file, file_of_samples, model_count, model_score }
 
 // The machine starts with a folder of two logs, which share K1A on 20m.
 fn with_logs(scene: fn()) {
@@ -314,12 +314,13 @@ type Step =
   | die_rewriting(operator: Few, written: u8)
   | remove(operator: Few)
   | lose_power
+  | restart(rules: SampleRules?)
 
 type Steps = List<Step> where it.size <= 8
 
 // What counts, in the words that are used when it's needed again.
-fn counting(logs: [List<Sample>]) -> Set<Text> {
-  (worked, regions) = model_count(logs)
+fn counting(logs: [List<Sample>], rules: SampleRules) -> Set<Text> {
+  (worked, regions) = model_count(logs, rules)
   Set.of(worked + regions.map(region => "region {region}"))
 }
 
@@ -333,13 +334,19 @@ fn needs_in_json(published: Board) -> List<Text> {
   (stations + published.regions_needed_again.map(region => "region {region}")).sorted()
 }
 
-test "what's published and printed matches a plain model" (steps: Steps) with scenarios {
+fn start_under(rules: SampleRules?) -> HostProcess {
+  write_file("rules.txt", (rules else return start_watching()).file())
+  start_watching("--rules rules.txt")
+}
+
+test "what's published and printed matches a plain model" (first_rules: SampleRules?, steps: Steps)
+    with scenarios {
   scenarios.run(main, autostart: false, () => {
     write_file("logs/notes.txt", "")
-    var process = start_watching()
+    var given = first_rules, process = start_under(given)
     var logs: List<List<Sample>> = [[], [], []], ever_counted = Set<Text>()
     for step in steps {
-      counted = counting(logs)
+      counted = counting(logs, given else SampleRules {})
       ever_counted.add_all(counted)
       var already_printed = process.stdout().size
       match step {
@@ -358,16 +365,32 @@ test "what's published and printed matches a plain model" (steps: Steps) with sc
         }
         :lose_power => {
           power_loss()
-          (process, already_printed) = (start_watching(), 0)
+          (process, already_printed) = (start_under(given), 0)
+        }
+        :restart(other_rules) => {
+          process.signal(:kill)
+          _ = process.wait_for_exit(1m)
+          given = other_rules
+          (process, already_printed) = (start_under(given), 0)
         }
       }
 
       wait(2s)
+      rules = given else SampleRules {}
       published = json.decode<Board>(read_file("out/score.json") else "")
-      expect score() == model_score(logs) and published.score == model_score(logs)
+      expect score() == model_score(logs, rules) and published.score == model_score(logs, rules)
 
-      needed = ever_counted.difference(counting(logs)).keys().sorted()
+      lacking = rules.within_reach().difference(counting(logs, rules))
+      needed = lacking.intersection(ever_counted).keys().sorted()
       expect needs_in_text() == needed and needs_in_json(published) == needed
+
+      missing = lacking.filter_map(need => copy try need.strip_prefix("region ")).sorted()
+      expect published.missing_regions == if rules.regions.is_empty() { [] } else { missing }
+      for operator, samples in logs {
+        row = published.logs.first_where(each_row => each_row.log == "{operator}.log") else continue
+        expect row.excluded == samples.count(sample => rules.excludes(sample))
+        expect row.credited + row.duplicates + row.struck + row.excluded == samples.size
+      }
 
       // A log that's gone is listed, and warned of, just if it has left contacts behind.
       for operator, samples in logs {
@@ -380,11 +403,13 @@ test "what's published and printed matches a plain model" (steps: Steps) with sc
         }
       }
 
+      // What a change of rules loses is only on the board.
+      lost = if step is :restart(_) { Set() } else { counted.difference(counting(logs, rules)) }
       printed = process.stdout()[already_printed..]
       expect printed.lines()
           .filter_map(line => copy try line.strip_prefix("  NEEDED AGAIN: "))
           .sorted()
-        == counted.difference(counting(logs)).keys().sorted()
+        == lost.keys().sorted()
     }
   })
 }

@@ -76,8 +76,23 @@ pub fn SampleRules.excludes(self, sample: Sample) -> Bool {
   not sample.is_struck and not is_inside
 }
 
-// What counts by SPEC.md's words, with none of the program's code: stations such as "K1A on 20m",
-// and regions such as "R1" or "R1/20m". The logs are in order of name.
+// Every need that may be shown, such as "K1A on 20m", "region R1" or "region R1/20m".
+pub fn SampleRules.within_reach(self) -> Set<Text> {
+  var needs = Set<Text>()
+  for few in 0..=2 {
+    for is_on_40 in [false, true] {
+      if not @lists_band(is_on_40) { continue }
+      needs.add("K{few}A on {band_name(is_on_40)}")
+      band = if @is_per_band() { "/{band_name(is_on_40)}" } else { "" }
+      if @lists_region(few) { needs.add("region R{few}{band}") }
+    }
+  }
+
+  needs
+}
+
+// What counts by SPEC.md's and the ticket's words, with none of the program's code: stations such
+// as "K1A on 20m", and regions such as "R1" or "R1/20m". The logs are in order of name.
 pub fn model_count(
   logs: [List<Sample>],
   rules: SampleRules = SampleRules {},
