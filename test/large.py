@@ -8,6 +8,7 @@ import subprocess
 import time
 
 BANDS = [1825, 3525, 7025, 14025, 21025, 28025]
+LISTED = {f"R{n}" for n in range(20000)}
 rng = random.Random(1)
 
 
@@ -29,6 +30,15 @@ def fresh_count():
     return len(regions) * len(set(regions.values()))
 
 
+# The rules list two thirds of the regions, and leave out 160m and the first hour.
+def fresh_count_by_rules():
+    regions = {}
+    for minute, khz, call, region in sorted((c for n in sorted(logs) for c in logs[n]), key=lambda c: c[0]):
+        if minute >= 60 and khz != 1825 and region in LISTED:
+            regions.setdefault((khz, call), (khz, region))
+    return len(regions) * len(set(regions.values()))
+
+
 def published():
     try:
         with open("out/score.json") as file:
@@ -37,8 +47,8 @@ def published():
         return None
 
 
-def timed(what, action):
-    expected = fresh_count()
+def timed(what, action, count=fresh_count):
+    expected = count()
     action()
     began = time.monotonic()
     while published() != expected:
@@ -71,6 +81,19 @@ finally:
 counted = subprocess.run([os.environ["PROGRAM"], "count", "logs"], capture_output=True, check=True)
 assert counted.stdout.split()[1] == str(fresh_count()).encode()
 
+# The same output folder is used again, under rules.
+with open("rules.txt", "w") as file:
+    file.write("from 2027-01-09 0100\nbands 80m 40m 20m 15m 10m\nmultiply per-band\n")
+    file.writelines(f"regions {region}\n" for region in sorted(LISTED))
+watcher = subprocess.Popen(command + ["--rules", "rules.txt"], stdout=subprocess.PIPE)
+try:
+    timed("restart under rules", lambda: None, fresh_count_by_rules)
+    logs["op00.log"].append((1439, 7025, "N2NEW", "R1"))
+    timed("one contact added under rules", lambda: save("op00.log"), fresh_count_by_rules)
+finally:
+    watcher.kill()
+    watcher.wait()
+
 # The largest log that's allowed is read to its end, and one byte more is refused.
 os.mkdir("largest")
 lines = "".join(f"QSO: 7025 CW 2027-01-09 1200 W1AW 599 CT K{n}A 599 MA".ljust(79) + "\n" for n in range(400000))
@@ -79,3 +102,9 @@ for extra, exit_code, start in [(0, 0, [b"Score:", b"400000"]), (1, 1, [])]:
         file.write(lines.rjust(32 * 1024 * 1024 + extra))
     counted = subprocess.run([os.environ["PROGRAM"], "count", "largest"], capture_output=True)
     assert (counted.returncode, counted.stdout.split()[:2]) == (exit_code, start), counted.stderr
+
+# Every contact in such a log is excluded.
+with open("largest/ann.log", "w") as file:
+    file.write(lines)
+counted = subprocess.run([os.environ["PROGRAM"], "count", "--rules", "rules.txt", "largest"], capture_output=True)
+assert b"ann.log 0 0 0 400000" in b" ".join(counted.stdout.split()), counted.stderr
