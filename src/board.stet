@@ -35,39 +35,50 @@ pub fn Board.new(club: Club, file_warnings: [Warning]) -> Board {
   tally = club.tally
   names = logs.keys().sorted()
   rules = club.rules
-  needed = club.needed.filter((slot, _) => rules.allows_band(slot.band))
   warnings = names.flat_map(name => log_warnings(name, logs[name], rules)) + file_warnings
   Board {
     score: tally.score(),
     contacts: tally.credits.size,
     regions: region_names(tally.regions),
-    missing_regions: region_names(rules.listed_multipliers().difference(tally.regions)),
+    missing_regions: missing_regions(club),
     bands: band_rows(tally),
     logs: log_rows(names, logs, rules, tally),
-    needed_again: by_call(needed).map(lost => need(lost)),
-    regions_needed_again: region_names(club.needed_regions.filter(region => rules.allows(region))),
+    needed_again: needed_stations(club),
+    regions_needed_again: needed_regions(club),
     warnings: warnings.sorted_by(warning => warning.log[..]),
     has_rules: rules.is_given,
   }
 }
 
-// The board has the club's score, and lists each station and region that's needed again and within
-// the rules, once.
+// The board has the club's score. It lists each station and region that's needed again and within
+// the rules, once, and each listed region that doesn't count.
 pub spec fn Board.shows(self, club: Club) -> Bool {
   @score == club.tally.credits.size * club.tally.regions.size
     and @contacts == club.tally.credits.size
     and is_list_of(@regions, club.tally.regions)
-    and is_list_of(
-      @regions_needed_again,
-      club.needed_regions.filter(region => club.rules.can_count(region)),
-    )
-    and @needed_again.size == club.needed.count((slot, _) => club.rules.lists_band(slot.band))
+    and lists_needed_stations(@needed_again, club)
+    and lists_needed_regions(@regions_needed_again, club)
+    and lists_missing_regions(@missing_regions, club)
+}
+
+spec fn is_list_of(listed: [Text], regions: Set<Multiplier>) -> Bool {
+  listed.size == regions.size
+    and (every region in regions {
+      any name in listed { region.is_named(name) }
+    })
+    and every name in listed {
+      any region in regions { region.is_named(name) }
+    }
+}
+
+spec fn lists_needed_stations(needs: [Need], club: Club) -> Bool {
+  needs.size == club.needed.count((slot, _) => club.rules.lists_band(slot.band))
     and (every slot, _ in club.needed {
       if club.rules.lists_band(slot.band) {
-        any listed in @needed_again { listed.names(slot) }
+        any listed in needs { listed.names(slot) }
       }
     })
-    and every listed in @needed_again {
+    and every listed in needs {
       any slot, lost in club.needed {
         club.rules.lists_band(slot.band)
           and listed.names(slot)
@@ -77,12 +88,33 @@ pub spec fn Board.shows(self, club: Club) -> Bool {
     }
 }
 
-spec fn is_list_of(listed: [Text], regions: Set<Multiplier>) -> Bool {
-  listed.size == regions.size
-    and (every region in regions { listed.has(region.name()) })
+spec fn lists_needed_regions(listed: [Text], club: Club) -> Bool {
+  listed.size == club.needed_regions.count(region => club.rules.can_count(region))
+    and (every region in club.needed_regions {
+      if club.rules.can_count(region) {
+        any name in listed { region.is_named(name) }
+      }
+    })
     and every name in listed {
-      any region in regions { name == region.name() }
+      any region in club.needed_regions { club.rules.can_count(region) and region.is_named(name) }
     }
+}
+
+spec fn lists_missing_regions(listed: [Text], club: Club) -> Bool {
+  (every region: Multiplier {
+    if is_missing(region, club) {
+      any name in listed { region.is_named(name) }
+    }
+  })
+    and every name in listed {
+      any region: Multiplier { is_missing(region, club) and region.is_named(name) }
+    }
+}
+
+spec fn is_missing(region: Multiplier, club: Club) -> Bool {
+  club.rules.regions is not none
+    and club.rules.can_count(region)
+    and not club.tally.regions.has(region)
 }
 
 spec fn Need.names(self, slot: Slot) -> Bool { @call == slot.call and @band == slot.band.label }
@@ -90,6 +122,31 @@ spec fn Need.names(self, slot: Slot) -> Bool { @call == slot.call and @band == s
 // No two bands have the same label, so a need names just one station and band.
 pub proof fn needs_are_unambiguous(listed: Need, a: Slot, b: Slot) {
   claim if listed.names(a) and listed.names(b) { a == b }
+}
+
+fn needed_stations(club: Club) -> List<Need> {
+  claim lists_needed_stations(result, club)
+
+  prove club.needed.count((slot, _) => club.rules.allows_band(slot.band))
+    == club.needed.count((slot, _) => club.rules.lists_band(slot.band))
+
+  by_call(club.needed.filter((slot, _) => club.rules.allows_band(slot.band)))
+    .map(lost => need(lost))
+}
+
+fn needed_regions(club: Club) -> List<Text> {
+  claim lists_needed_regions(result, club)
+
+  prove club.needed_regions.count(region => club.rules.allows(region))
+    == club.needed_regions.count(region => club.rules.can_count(region))
+
+  region_names(club.needed_regions.filter(region => club.rules.allows(region)))
+}
+
+fn missing_regions(club: Club) -> List<Text> {
+  claim lists_missing_regions(result, club)
+
+  region_names(club.rules.listed_multipliers().difference(club.tally.regions))
 }
 
 fn region_names(regions: Set<Multiplier>) -> List<Text> {

@@ -91,11 +91,12 @@ pub proof fn restart_changes_nothing(club: Club, saved: Saved) {
     and restored.tally == club.tally
 
   score.one_tally(
-    club.rules,
     club.logs,
+    club.rules,
     club.tally,
     saved.logs,
-    score.count(saved.logs, club.rules),
+    saved.rules,
+    score.count(saved.logs, saved.rules),
   )
 }
 
@@ -107,6 +108,31 @@ pub fn Club.change_rules(edit self, rules: Rules) {
   @rules = rules
   before = replace(edit @tally, score.count(@logs, @rules))
   update_needs(edit @needed, edit @needed_regions, before, @tally)
+}
+
+fn Club.under(take self, rules: Rules) -> Club {
+  var club = self
+  club.change_rules(rules)
+  club
+}
+
+// Going back from the wrong rules gives the same logs, credits and regions, and every old need.
+pub proof fn wrong_rules_lose_nothing(club: Club, wrong: Rules) {
+  claim if club.under(wrong).under(club.rules) returns back {
+    back.logs == club.logs
+      and back.tally == club.tally
+      and (every slot, _ in club.needed { back.needed.has(slot) })
+      and every region in club.needed_regions { back.needed_regions.has(region) }
+  }
+
+  back = club.under(wrong).under(club.rules)
+  score.one_tally(club.logs, club.rules, club.tally, back.logs, back.rules, back.tally)
+}
+
+// Only a change of rules can hide a need, and a report never sends anyone outside them.
+pub proof fn what_counts_is_within_reach(club: Club) {
+  claim every slot, _ in club.tally.credits { club.rules.lists_band(slot.band) }
+  claim every region in club.tally.regions { club.rules.can_count(region) }
 }
 
 // Those that are struck out or excluded are among them.
@@ -187,6 +213,21 @@ fn update_needs(
   before: Tally,
   after: Tally,
 ) {
+  claim every slot: Slot {
+    needed.has(slot)
+      == (((old needed).has(slot) or before.credits.has(slot)) and not after.credits.has(slot))
+  }
+
+  claim every slot, lost in needed {
+    (old needed).get(slot) == lost or before.credits.get(slot) == lost
+  }
+
+  claim every region: Multiplier {
+    regions.has(region)
+      == (((old regions).has(region) or before.regions.has(region))
+        and not after.regions.has(region))
+  }
+
   needed.retain((slot, _) => not after.credits.has(slot))
   for slot, credit in before.credits {
     if not after.credits.has(slot) { needed[slot] = credit }

@@ -22,7 +22,17 @@ pub Multiplier is Bytes {
 }
 
 pub fn Multiplier.name(self) -> Text {
+  claim @is_named(result)
+
   if @band is some(band) { "{@region}/{band.label}" } else { @region }
+}
+
+pub spec fn Multiplier.is_named(self, name: Text) -> Bool {
+  if @band is some(band) {
+    name.bytes == @region.bytes + ['/'] + band.label.bytes
+  } else {
+    name == @region
+  }
 }
 
 pub table Exclusion | message: Str {
@@ -58,16 +68,26 @@ pub fn Rules.listed_multipliers(self) -> Set<Multiplier> {
 
   var listed = Set<Multiplier>()
   regions = @regions else return listed
-  var bands: List<Band?> = [none]
-  if @is_per_band {
-    bands = Band.all.filter(band => @allows_band(band)).map(band => some(band))
-  }
-
   for region in regions {
-    for band in bands { listed.add(Multiplier { region, band }) }
+    invariant every each: Multiplier {
+      listed.has(each) == (@can_count(each) and not _rest.has(each.region))
+    }
+
+    listed.extend(@multipliers_of(region))
   }
 
   listed
+}
+
+fn Rules.multipliers_of(self, region: Text) -> List<Multiplier> {
+  claim every each: Multiplier {
+    if @lists_region(region) {
+      result.has(each) == (each.region == region and @can_count(each))
+    }
+  }
+
+  if not @is_per_band { return [Multiplier { region }] }
+  Band.all.filter(band => @allows_band(band)).map(band => Multiplier { region, band })
 }
 
 // Whether some contact could earn it under these rules.

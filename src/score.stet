@@ -96,10 +96,19 @@ pub proof fn ties_have_one_outcome(
 }
 
 // So the same logs and rules have only one tally.
-pub proof fn one_tally(rules: Rules, logs: Logs, a: Tally, same_logs: Logs, b: Tally) {
-  require logs == same_logs, is_count_of(a, logs, rules), is_count_of(b, same_logs, rules)
+pub proof fn one_tally(
+  logs: Logs,
+  rules: Rules,
+  a: Tally,
+  same_logs: Logs,
+  same_rules: Rules,
+  b: Tally,
+) {
+  require logs == same_logs, rules == same_rules
+  require is_count_of(a, logs, rules), is_count_of(b, same_logs, same_rules)
   claim a == b
 
+  prove every contact: Contact { rules.admits(contact) == same_rules.admits(contact) }
   prove is_fair(b.credits, logs, rules)
 
   ties_have_one_outcome(logs, rules, a.credits, b.credits)
