@@ -109,7 +109,6 @@ pub proof fn one_tally(
   claim a == b
 
   prove every contact: Contact { rules.admits(contact) == same_rules.admits(contact) }
-  prove is_fair(b.credits, logs, rules)
 
   ties_have_one_outcome(logs, rules, a.credits, b.credits)
   prove every region: Multiplier { a.regions.has(region) == b.regions.has(region) }
