@@ -25,13 +25,13 @@ After the two new logs, it prints the correction, and then you see the board:
       NEEDED AGAIN: region NY
 
 - `clubscore watch LOGS OUT` runs until it's killed, which is safe at any time. In OUT it keeps
-  score.txt and score.json (the score, what's needed again, and warnings), worked.txt (who has each
-  credit) and accepted.state (the accepted logs, for a restart). Use a new OUT for each contest.
-  `--settle 1s` is how long an edited log has to stay the same. Changes are noticed at once by
-  inotify, and `--poll 5s` is how often every log is read anyway, as a network disk needs.
+  score.txt and score.json (the score, what's missing or needed again, and warnings), worked.txt
+  (who has each credit) and accepted.state (the accepted logs, for a restart). Use a new OUT for
+  each contest. `--settle 1s` is how long an edited log has to stay the same. Changes are noticed at
+  once by inotify, and `--poll 5s` is how often every log is read anyway, as a network disk needs.
 - `clubscore count LOGS` prints the board for the files exactly as they are now, finished or not.
 
-Either exits with 2 for a wrong command line, and with 1 if it can't start.
+Either takes `--rules FILE`, exits with 2 for a wrong command line, and with 1 if it can't start.
 
 ## Logs and scoring
 
@@ -41,6 +41,34 @@ last word of the received exchange. To strike out a contact, change `QSO:` to `X
 The score is the number of credited contacts times the number of regions among them. For each
 station and band, the earliest contact gets the credit. A tie goes to the log whose name sorts
 first, and then to the earlier line.
+
+## A contest's own rules
+
+`--rules FILE` is read once, at the start:
+
+    # Winter Sprint
+    from 2027-01-09 1200
+    to 2027-01-09 2359
+    bands 40m 20m
+    regions CT MA NY
+    multiply per-band
+
+Every line is optional, and what's left out isn't limited. Order and case don't matter. Several
+`regions` lines add up, and the others appear once. `multiply` is `once`, the default, or `per-band`,
+which needs `bands`. A mistake is reported with its line's number, and nothing is published.
+
+- **A contact is excluded** if it's outside the hours (both end minutes are inside), or its band or
+  region isn't listed. It earns nothing, isn't a duplicate, and leaves the credit to the next one.
+  The board counts each log's excluded contacts, and says why for the first ten.
+- **Under `per-band`,** a region multiplies once on each band, and is written `NY/20m`.
+- **With `regions`,** the board lists those that don't count yet, as `Missing: CT NY`. The JSON always
+  has `missing_regions`, and `excluded` for each log.
+- **To change the rules,** restart with the same OUT. The accepted logs are counted afresh, held edits
+  stay held, and whatever no longer counts is needed again. A need is hidden while the rules put it
+  out of reach: a station on an unlisted band, a region that's unlisted or on an unlisted band, `NY`
+  under `per-band`, or `NY/20m` under `once`. It shows again when they allow it.
+
+An OUT from a version without `--rules` still opens, but that version may not open it afterwards.
 
 ## When an edit is accepted
 
@@ -83,13 +111,19 @@ it lacks are withdrawn. They come back only if they're written again. There are 
 ## What's proved
 
 **The score and the needs**
-- The score is always that of a fresh count of the accepted logs.
-- Each station and band with a contact that isn't struck out is credited to exactly one such contact:
-  the first by time, log name and line. The same logs can't give any other outcome.
-- Whatever has counted either still counts or is needed again, never both, and nothing else is needed.
-- Every board that's published has that score, and lists just the stations and regions that are
-  needed again. The report of a change names just those that it lost. The watcher never takes its
-  board for up to date after the club has changed. Writing these out as text and JSON is only tested.
+- The score is always that of a fresh count of the accepted logs, under the rules in force. The
+  watcher counts by the rules that it was started with, and not by those that were saved.
+- Each station and band with a contact that's neither struck out nor excluded is credited to exactly
+  one such contact: the first by time, log name and line. No other contact has credit. The same logs
+  and rules can't give any other outcome.
+- Whatever has counted, under any rules, either still counts or is kept as needed again, never both,
+  and nothing else is needed.
+- Changing to any other rules and straight back gives the same logs, credits and regions, and keeps
+  every need. What counted only under those other rules is then needed too.
+- Every board that's published has that score. It lists just the stations and regions that are needed
+  again and within the rules, and just the listed regions that are missing. The report of a change
+  names just those that it lost, which are within the rules. The watcher never takes its board for up
+  to date after the club has changed. Writing these out as text and JSON is only tested.
 
 **Rewrites**
 - No accepted contact is changed or withdrawn by a file that can't be read, that ends inside a line,
@@ -113,19 +147,23 @@ it lacks are withdrawn. They come back only if they're written again. There are 
 - An edit that loses or changes a contact and gains an unreadable line is held, unless it has as many
   contacts as before and ends with a new one that's later than the old last one.
 - A new log or an append is always accepted, and a change to one log leaves the others alone.
+- The contest's rules never affect whether an edit is held.
 
 **Saving**
-- What's saved reads back, and restores to the same logs, needs, credits and regions.
+- What's saved reads back, and restores to the same logs, rules, needs, credits and regions.
 - Loading gives what accepted.state holds, and starts afresh only if that file is missing.
 - accepted.state is saved, durably, before the board's files are, and a failure stops the rest.
 
-The proofs start from logs that have been parsed, and trust what Linux says of a file and the time.
-These are only tested: reading Cabrillo, when each file is looked at, the other reasons to hold an
-edit and that finished ones get through, warnings, worked.txt, the rest of what's printed, and that
-the disk keeps what's saved. The tests cut rewrites of busy logs at every byte, try one-line edits
-to them, compare the whole watcher with a plain model, cut the power, fill the disk, and run the
-built program against real writers that stall and die. With 200,000 contacts, it publishes a change
-in about half a second.
+The proofs start from logs and rules that have been parsed, and trust what Linux says of a file and
+the time. These are only tested: reading Cabrillo, the rules file and an earlier version's state,
+when each file is looked at, the other reasons to hold an edit and that finished ones get through,
+which reason is given for an exclusion, the table of logs, warnings, worked.txt, the rest of what's
+printed, and that the disk keeps what's saved.
+
+The tests cut rewrites of busy logs at every byte, try one-line edits to them, compare the whole
+watcher with a plain model across changes of rules, cut the power, fill the disk, and run the built
+program against real writers that stall and die. With 200,000 contacts, it publishes a change in
+about half a second.
 
 The logs are never written to. The runtime checks that the program writes only in OUT, and the
 compiler that only the code which opens that folder and publishes in it writes at all. That the

@@ -1,6 +1,6 @@
 stet 55 sha384:26ddffcae810c9e652173bd82c143449b901fbec22662ef3d37be99e9c436ea6b13803723d2f2c6d0cbd96cded67af8a
 
-// All that this program may access: $1 is the folder of logs, and $2 is the output folder.
+// All that this program may access: the folder of logs ($1), the rules and the output folder ($2).
 limits src/main.stet
   may read $1, $--rules
   may edit $2
