@@ -110,6 +110,7 @@ pub fn Club.change_rules(edit self, rules: Rules) {
   update_needs(edit @needed, edit @needed_regions, before, @tally)
 }
 
+// A proof can only call what edits nothing.
 fn Club.under(take self, rules: Rules) -> Club {
   var club = self
   club.change_rules(rules)
