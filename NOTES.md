@@ -1,17 +1,17 @@
 # Notes
 
 ## Open questions
-- **Has `NY` counted if only `NY/20m` has, or the other way round?** We say no: a need is for just what was counted, in the form that the rules then gave it. So if NY is worked and lost again while the wrong `multiply` is in force, the right rules list it as missing, but not as needed again.
-- **Should a restart under other rules print what that has lost?** The ticket gives no such report, so those needs are only on the board.
+- **If K1AB/P has counted as K1AB, and `P` is then taken out of `suffixes`, is K1AB needed again?** We say yes, even if no log has plain K1AB. It was on the worked list, so others may have skipped it, and a need is for what was counted, in the form that the rules then gave it. So a run under a mistaken `suffixes` line can leave needs that only working those stations clears.
 
 ## Rules that must always hold
 1. The score always equals a fresh count of the accepted logs, under the rules in force.
-2. Exactly one contact gets credit for each station and band that has a contact which is neither struck out nor excluded: the earliest of those, with ties settled the same way every time. An excluded contact never has credit or blocks another's.
+2. Exactly one contact gets credit for each station and band that has a contact which is neither struck out nor excluded: the earliest of those, with ties settled the same way every time. A station never has more than one credit on a band, however it signs. An excluded contact never has credit or blocks another's.
 3. When a contact is struck out, or an edit excludes it, its credit passes to the next eligible contact.
 4. A file caught in mid-rewrite never withdraws contacts, even if the watcher restarts meanwhile. The owner has accepted the limits in README.md, "What can't be caught". The contest's rules never affect whether an edit is held.
 5. We're told of every station and region that is needed again and within the rules, and of nothing else. Whatever has counted, under any rules, and doesn't now is needed again.
 6. The watcher never changes an operator's log.
 7. Restarting under the wrong rules, and then the right ones, loses no contact and no need.
+8. A contest that never uses `suffixes` gets the same answers as before there was such a line.
 
 ## Other rules
 - A log is known by its file's name. One that's removed or renamed keeps its contacts, so striking them out under a new name does nothing until the old one is retired. To retire a log, replace its contents with the line `END-OF-LOG:`. Once the board shows it with no contacts, it can be deleted.
@@ -23,8 +23,8 @@
 - If a log's last contact has too late a time and is deleted, new contacts don't confirm that until they're later still. It takes `END-OF-LOG:` in a closed file. Correcting it or striking it out has no such wait.
 - A line that begins with `#` is a comment, whatever follows. A contact that's joined to a header isn't counted, and gets a warning, but one that directly follows `END-OF-LOG:` counts.
 - An `END-OF-LOG:` that has had contacts after it confirms nothing. It takes one more.
-- Case doesn't matter in calls or regions, zone 05 is zone 5, and K1AB/P is another station than K1AB.
-- A changed line is reported as a correction if it keeps its call or its minute, and otherwise as a removal and an addition. One that keeps its call, band and minute is matched first.
+- Case doesn't matter in calls or regions, zone 05 is zone 5, and K1AB/P is another station than K1AB unless `suffixes` lists P. A suffix is compared as text, so 07 isn't 7.
+- A changed line is reported as a correction if it keeps its call or its minute, and otherwise as a removal and an addition. One that keeps its call, band and minute is matched first. Here, and in deciding whether to hold an edit, the call is as it was logged, with any suffix.
 - A miscopied call that's corrected is needed again, since others may have skipped that station. It stays listed until it's worked on that band.
 - Nothing is published or printed until it's saved. If saving fails, the old board stays, and the watcher tries again at each poll. A kill can lose printed lines, but not their effect on the board.
 - One watcher at a time may use an output folder. It refuses to start if accepted.state can't be decoded, or its needs contradict its logs. That file has no checksum.
@@ -34,3 +34,7 @@
 - An empty rules file limits nothing, but still adds the `Excluded` column.
 - A contact that's both struck out and outside the rules is counted as struck, and gets no warning.
 - Under `once`, a listed region is within reach whichever band it was lost on. The contest's hours never hide a need.
+- A need is for just what was counted, in the form that the rules then gave it. So if NY is worked and lost again while the wrong `multiply` is in force, the right rules list it as missing, but not as needed again.
+- What a restart under other rules loses is on the board, but isn't printed.
+- A need from before a suffix was listed goes by its short call, and is hidden while that station counts on that band. If several needs are for one station and band, it's listed once, with the region and the log of the one that was lost last. They're separate again if the suffix is taken out.
+- The `duplicate:` line of a report names a station, so it has the short call.
