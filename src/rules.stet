@@ -1,4 +1,5 @@
-// A contest's own rules: which contacts they exclude, and what multiplies the score.
+// A contest's own rules: which contacts they exclude, which calls are one station, and what
+// multiplies the score.
 import bytes { Bytes }
 import ./contact { Band, Contact }
 
@@ -9,6 +10,7 @@ pub data Rules {
   bands: Set<Band>? = none,
   regions: Set<Text>? = none,
   is_per_band: Bool = false,
+  suffixes: Set<Text> = Set(),
   is_given: Bool = false,  // there's a rules file, though it may limit nothing
 }
 
@@ -51,6 +53,21 @@ pub fn Rules.exclusion(self, contact: Contact) -> Exclusion? {
   if not @allows_band(contact.slot.band) { return :band }
   if not @allows_region(contact.region) { return :region }
   none
+}
+
+// The call without its listed endings, which come off while what's left has a letter and a digit.
+pub fn Rules.short_call(self, call: Str) -> Str {
+  claim result == @station_of(call)
+
+  if @suffixes.is_empty() { return call }
+  first_letter = call.bytes.find_where(byte => byte.is_letter()) else return call
+  first_digit = call.bytes.find_where(byte => byte.is_digit()) else return call
+  var short = call
+  loop {
+    (rest, some(ending)) = short.cut_last('/') else return short
+    if rest.size <= max(first_letter, first_digit) or not @suffixes.has(ending) { return short }
+    short = rest
+  }
 }
 
 pub fn Rules.multiplier(self, contact: Contact) -> Multiplier {
@@ -109,6 +126,17 @@ pub spec fn Rules.admits(self, contact: Contact) -> Bool {
     and (if @to is some(to) { contact.time <= to })
     and @lists_band(contact.slot.band)
     and @lists_region(contact.region)
+}
+
+// A call that ends with a slash and a listed suffix is the same station as the call without them,
+// if that has a letter and a digit.
+pub spec fn Rules.station_of(self, call: Str) -> Str {
+  (rest, some(ending)) = call.cut_last('/') else return call
+  if @suffixes.has(ending) and has_letter_and_digit(rest) { @station_of(rest) } else { call }
+}
+
+spec fn has_letter_and_digit(call: Str) -> Bool {
+  (any byte in call.bytes { byte.is_letter() }) and any byte in call.bytes { byte.is_digit() }
 }
 
 // Its region is listed. It has a listed band under per-band, and otherwise no band.

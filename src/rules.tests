@@ -21,3 +21,17 @@ test "the first reason that applies is given, and none for a struck contact" {
 test "with no limits, nothing is excluded" (contact: Contact) {
   expect Rules {}.exclusion(contact) is none
 }
+
+test "listed endings come off from the right" {
+  rules = rules_file.parse("suffixes P M QRP")
+  expect rules.short_call(each("K1AB", "K1AB/P", "K1AB/M/QRP", "K1AB/P/P")) == "K1AB"
+  expect rules.short_call("M/K1AB/P") == "M/K1AB" and rules.short_call("K1AB//P") == "K1AB/"
+  other = each("K1AB/MM", "K1AB/P/7", "M/K1AB", "K1ABP", "K1AB/P/")
+  expect rules.short_call(other) == other
+}
+
+test "an ending stays if what's left would lack a letter or a digit" {
+  rules = rules_file.parse("suffixes 7 P K1AB")
+  expect rules.short_call("K/7/P") == "K/7" and rules.short_call("7/P/7") == "7/P"
+  expect rules.short_call("K7/7") == "K7" and rules.short_call("/K1AB") == "/K1AB"
+}

@@ -6,12 +6,13 @@ import ./rules { Rules }
 pub data BadRule { line: Int, problem: Problem }
 
 pub table Problem | message: LogLine {
-  unknown_rule    | "a rule begins with from, to, bands, regions or multiply"
+  unknown_rule    | "a rule begins with from, to, bands, regions, multiply or suffixes"
   repeated        | "only regions may be given more than once"
   empty_list      | "the list is empty"
   bad_time        | "the date and time should look like 2027-01-09 1405"
   bad_band        | "a band should be a known one, such as 20m or 70cm"
   bad_region      | "a region has only letters and digits"
+  bad_suffix      | "a suffix has only letters and digits"
   bad_multiply    | "multiply is followed by once or per-band"
   ends_too_soon   | "the contest ends before it begins"
   needs_bands     | "per-band needs a list of bands"
@@ -56,6 +57,7 @@ fn add_rule(edit rules: Rules, keyword: Str, words: [Str]) {
       ["PER-BAND"] => true
       else => fail Problem.bad_multiply
     }
+    "SUFFIXES" => rules.suffixes = parse_suffixes(words)
     else => fail Problem.unknown_rule
   }
 }
@@ -75,4 +77,12 @@ fn parse_bands(words: [Str]) -> Set<Band> {
 fn parse_regions(words: [Str]) -> Set<Text> {
   if words.is_empty() { fail Problem.empty_list }
   Set.of(words.map(word => contact.parse_region(word) else fail Problem.bad_region))
+}
+
+fn parse_suffixes(words: [Str]) -> Set<Text> {
+  if words.is_empty() { fail Problem.empty_list }
+  Set.of(words.map(word => {
+    if not word.bytes.all(byte => byte.is_letter() or byte.is_digit()) { fail Problem.bad_suffix }
+    copy word
+  }))
 }

@@ -38,6 +38,10 @@ test "every band can be listed" {
   expect parse("bands {band.label}").bands == Set.of([band])
 }
 
+test "a suffix may be in either case or listed twice, and keeps a leading zero" {
+  expect parse("Suffixes p QRP P 07\r\n").suffixes == Set.of(["P", "QRP", "07"])
+}
+
 test "a comment needn't be UTF-8, but a region has to be ASCII" {
   expect parse(concat(["# caf", [u8(0xe9)], "\n"])) == Rules { is_given: true }
   expect parse(concat(["regions M", [u8(0xc4)]])) fails BadRule { line: 1, problem: :bad_region }
@@ -52,6 +56,10 @@ test "a bad line is refused, with its number" {
     ("bands 20m # and no more", Problem.bad_band),
     ("regions CT, MA", Problem.bad_region),
     ("regions NY/20m", Problem.bad_region),
+    ("suffixes", Problem.empty_list),
+    ("suffixes /P", Problem.bad_suffix),
+    ("suffixes P, M", Problem.bad_suffix),
+    ("suffixes P Ä", Problem.bad_suffix),
     ("from", Problem.bad_time),
     ("from 2027-02-30 1200", Problem.bad_time),
     ("to 2027-01-09 2400", Problem.bad_time),
@@ -69,7 +77,8 @@ test "a bad line is refused, with its number" {
 }
 
 test "only regions may be repeated" {
-  line = each("from 2027-01-09 1200", "to 2027-01-09 1200", "bands 20m", "multiply once")
+  line =
+    each("from 2027-01-09 1200", "to 2027-01-09 1200", "bands 20m", "multiply once", "suffixes P")
   expect parse("{line}\n\n{line.upper_ascii()}") fails BadRule { line: 3, problem: :repeated }
 }
 
