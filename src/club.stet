@@ -260,7 +260,8 @@ pub proof fn nothing_worked_is_needed(club: Club) {
     every contact in log.contacts {
       contact.is_struck
         or not club.rules.admits(contact)
-        or club.tally.credits.has(contact.slot) and not club.needed.has(contact.slot)
+        or club.tally.credits.has(club.rules.station(contact.slot))
+          and not club.needed.has(club.rules.station(contact.slot))
     }
   }
 }

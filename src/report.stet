@@ -42,8 +42,8 @@ pub fn Report.new(
     edits = changes.between(earlier.contacts, now.contacts)
   }
 
-  effects = duplicates(log, was?.contacts else [], edits, rules, after)
-    + credit_effects(log, edits, before, after)
+  effects = duplicates(log, was?.contacts else [], now.contacts, edits, rules, after)
+    + credit_effects(log, edits, rules, before, after)
     + region_effects(before, after)
   Report { log, kind, changes: edits, effects, old_score: before.score(), new_score: after.score() }
 }
@@ -65,6 +65,7 @@ pub spec fn Report.announces(self, before: Tally, after: Tally) -> Bool {
 fn duplicates(
   log: Str,
   earlier: [Contact],
+  now: [Contact],
   edits: [Change],
   rules: Rules,
   after: Tally,
@@ -79,8 +80,8 @@ fn duplicates(
     }
 
     if contact.is_struck or rules.exclusion(contact) is not none { continue }
-    holder = after.credits[contact.slot]
-    is_credited = holder.log == log and holder.contact == contact and not seen.has(contact)
+    holder = after.credits[rules.station(contact.slot)]
+    is_credited = holder.log == log and now[holder.position] == contact and not seen.has(contact)
     if not is_credited { effects.push(:duplicate(holder)) }
     seen.add(contact)
   }
@@ -88,7 +89,13 @@ fn duplicates(
   effects
 }
 
-fn credit_effects(log: Str, edits: [Change], before: Tally, after: Tally) -> List<Effect> {
+fn credit_effects(
+  log: Str,
+  edits: [Change],
+  rules: Rules,
+  before: Tally,
+  after: Tally,
+) -> List<Effect> {
   claim every effect in result { effect is :credit_passed(_, _) | :needed_again(_) }
   claim every slot: Slot {
     result.has(:needed_again(slot)) == (before.credits.has(slot) and not after.credits.has(slot))
@@ -96,7 +103,9 @@ fn credit_effects(log: Str, edits: [Change], before: Tally, after: Tally) -> Lis
 
   var corrections = Set<(Contact, Contact)>()
   for change in edits {
-    if change is :corrected(from, to) { corrections.add((from, to)) }
+    if change is :corrected(from, to) {
+      corrections.add((rules.as_counted(from), rules.as_counted(to)))
+    }
   }
 
   var effects = List<Effect>()

@@ -99,3 +99,37 @@ test "each appended contact is struck out, excluded, credited or reported as a d
   expect report.effects.count(effect => effect is :duplicate(_))
     == more.count(sample => not sample.is_struck and not given.excludes(sample)) - credited
 }
+
+const portable = "suffixes P M"
+
+test "a line is named as it was logged, and a station by its short call" {
+  was: List<Str> = ["1200 20 K1A/P ME", "1202 20 K2A/M ME"]
+  expect printed(was, ["X 1200 20 K1A/P ME", "X 1202 20 K2A/M ME", "1203 20 K1A/M ME"], portable)
+    == [
+      "ann: edited, score 2 -> 1 (-1)",
+      "  struck out K1A/P on 20m (ME, 1200)",
+      "  struck out K2A/M on 20m (ME, 1202)",
+      "  added K1A/M on 20m (ME, 1203)",
+      "  duplicate: K1A on 20m is credited to bob (1201)",
+      "  credit for K1A on 20m passes from ann (1200) to bob (1201)",
+      "  NEEDED AGAIN: K2A on 20m",
+    ]
+}
+
+test "correcting a suffix, or a portable contact's time, changes no credit" {
+  (call, clock) = each(("K1A", "1200"), ("K1A/M", "1200"), ("K1A/P", "1159"))
+  expect printed(["1200 20 K1A/P ME"], ["{clock} 20 {call} ME"], portable) == [
+    "ann: edited, score 1 -> 1 (+0)",
+    "  corrected K1A/P on 20m (ME, 1200) to {call} on 20m (ME, {clock})",
+  ]
+}
+
+test "nor does it when another line of that minute is deleted with it" {
+  was: List<Str> = ["X 1202 20 K3A ME", "1202 20 K2A/P ME"]
+  expect not printed(was, ["1202 20 K2A ME"], portable).any(line => line.contains("credit"))
+}
+
+test "of two ways to sign in one minute, the second is a duplicate" {
+  expect printed([], ["1202 20 K2A/P ME", "1202 20 K2A ME"], portable)[3..]
+    == ["  duplicate: K2A on 20m is credited to ann (1202)"]
+}

@@ -1,7 +1,7 @@
 // A contest's own rules: which contacts they exclude, which calls are one station, and what
 // multiplies the score.
 import bytes { Bytes }
-import ./contact { Band, Contact }
+import ./contact { Band, Contact, Slot }
 
 // What's none isn't limited.
 pub data Rules {
@@ -55,8 +55,19 @@ pub fn Rules.exclusion(self, contact: Contact) -> Exclusion? {
   none
 }
 
+// The contact, with its station's short call in place of the one that was logged.
+pub fn Rules.as_counted(self, contact: Contact) -> Contact {
+  Contact { ..contact, slot: @station(contact.slot) }
+}
+
+pub fn Rules.station(self, slot: Slot) -> Slot {
+  claim result.call == @station_of(slot.call) and result.band == slot.band
+
+  Slot { call: @short_call(slot.call), band: slot.band }
+}
+
 // The call without its listed endings, which come off while what's left has a letter and a digit.
-pub fn Rules.short_call(self, call: Str) -> Str {
+fn Rules.short_call(self, call: Str) -> Str {
   claim result == @station_of(call)
 
   if @suffixes.is_empty() { return call }

@@ -6,7 +6,8 @@ import ./rules { Multiplier, Rules }
 // Each operator's log, by its file's name.
 pub type Logs = Map<Text, Logbook>
 
-// A contact, and where it is: the name of its log, and its position among that log's contacts.
+// A contact as it's counted, with its station's short call, and where it is: the name of its log,
+// and its position among that log's contacts.
 pub data Entry { log: Text, position: Size, contact: Contact }
 
 pub data Tally { credits: Map<Slot, Entry>, regions: Set<Multiplier> }
@@ -30,9 +31,10 @@ fn award_credits(logs: Logs, rules: Rules) -> Map<Slot, Entry> {
   for name, log in logs {
     for position, contact in log.contacts {
       if contact.is_struck or rules.exclusion(contact) is not none { continue }
-      entry = Entry { log: name, position, contact }
-      if credits.get(contact.slot) is some(holder) and not entry.outranks(holder) { continue }
-      credits[contact.slot] = entry
+      entry = Entry { log: name, position, contact: rules.as_counted(contact) }
+      slot = entry.contact.slot
+      if credits.get(slot) is some(holder) and not entry.outranks(holder) { continue }
+      credits[slot] = entry
     }
   }
 
@@ -56,14 +58,15 @@ pub spec fn is_count_of(tally: Tally, logs: Logs, rules: Rules) -> Bool {
 }
 
 // Every credit is for a contact that's in the logs, isn't struck out and is within the rules. For
-// every such contact, its slot's credit has gone to it or to one that comes before it.
+// every such contact, its station's credit on that band has gone to it or to one that comes before
+// it.
 pub spec fn is_fair(credits: Map<Slot, Entry>, logs: Logs, rules: Rules) -> Bool {
   (every slot, credit in credits {
     credit.contact.slot == slot and is_eligible(credit, logs, rules)
   })
     and every name, log in logs {
       every position, contact in log.contacts {
-        not rules.admits(contact) or is_covered(credits, name, position, contact)
+        not rules.admits(contact) or is_covered(credits, name, position, rules.as_counted(contact))
       }
     }
 }
@@ -71,7 +74,7 @@ pub spec fn is_fair(credits: Map<Slot, Entry>, logs: Logs, rules: Rules) -> Bool
 spec fn is_eligible(entry: Entry, logs: Logs, rules: Rules) -> Bool {
   logs.get(entry.log) is some(log)
     and entry.position < log.contacts.size
-    and log.contacts[entry.position] == entry.contact
+    and rules.as_counted(log.contacts[entry.position]) == entry.contact
     and not entry.contact.is_struck
     and rules.admits(entry.contact)
 }
