@@ -72,16 +72,16 @@ spec fn is_list_of(listed: [Text], regions: Set<Multiplier>) -> Bool {
 }
 
 spec fn lists_needed_stations(needs: [Need], club: Club) -> Bool {
-  needs.size == club.needed.count((slot, _) => club.rules.lists_band(slot.band))
-    and (every slot, _ in club.needed {
-      if club.rules.lists_band(slot.band) {
-        any listed in needs { listed.names(slot) }
+  needs.size == club.wanted().size
+    and (every station: Slot {
+      if club.wants(station) {
+        any listed in needs { listed.names(station) }
       }
     })
     and every listed in needs {
       any slot, lost in club.needed {
-        club.rules.lists_band(slot.band)
-          and listed.names(slot)
+        club.wants(club.rules.station(slot))
+          and listed.names(club.rules.station(slot))
           and listed.region == lost.contact.region
           and listed.was_in == lost.log
       }
@@ -127,11 +127,7 @@ pub proof fn needs_are_unambiguous(listed: Need, a: Slot, b: Slot) {
 fn needed_stations(club: Club) -> List<Need> {
   claim lists_needed_stations(result, club)
 
-  prove club.needed.count((slot, _) => club.rules.allows_band(slot.band))
-    == club.needed.count((slot, _) => club.rules.lists_band(slot.band))
-
-  by_call(club.needed.filter((slot, _) => club.rules.allows_band(slot.band)))
-    .map(lost => need(lost))
+  by_call(club.wanted()).map(lost => need(lost))
 }
 
 fn needed_regions(club: Club) -> List<Text> {

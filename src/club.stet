@@ -1,6 +1,6 @@
 // The accepted logs, their tally, and what the club has lost and needs again.
 import bytes { Bytes }
-import ./contact { Slot }
+import ./contact { Contact, Slot }
 import ./logbook { Logbook }
 import ./progress { is_cut_rewrite }
 import ./report { Report }
@@ -10,12 +10,13 @@ import ./rewrites {
 import ./rules { Multiplier, Rules }
 import ./score { Entry, Logs, Tally }
 
-// The needs include those that the rules put out of reach, since later rules may allow them again.
+// Each need is kept in the form that it counted in, even if the rules now put it out of reach or
+// shorten its call, since later rules may not.
 pub type Club {
   pub readonly logs: Logs,
   pub readonly rules: Rules,
   pub readonly tally: Tally,
-  pub readonly needed: Map<Slot, Entry>,  // with the last contact that had the credit
+  pub readonly needed: Map<Slot, Entry>,  // in order of loss, with the last credited contact
   pub readonly needed_regions: Set<Multiplier>,
 }
   // The tally is never out of date.
@@ -134,6 +135,35 @@ pub proof fn wrong_rules_lose_nothing(club: Club, wrong: Rules) {
 pub proof fn what_counts_is_within_reach(club: Club) {
   claim every slot, _ in club.tally.credits { club.rules.lists_band(slot.band) }
   claim every region in club.tally.regions { club.rules.can_count(region) }
+}
+
+// The stations to go after under the rules in force, by their short calls. Where several needs are
+// for one station, it has the contact that was lost last.
+pub fn Club.wanted(self) -> Map<Slot, Entry> {
+  claim every station: Slot { result.has(station) == @wants(station) }
+  claim every station, shown in result {
+    shown.contact.slot == station and any slot, lost in @needed {
+      @rules.station(slot) == station
+        and shown.contact.region == lost.contact.region
+        and shown.log == lost.log
+    }
+  }
+
+  var wanted = Map<Slot, Entry>()
+  for slot, lost in @needed {
+    station = @rules.station(slot)
+    if not @rules.allows_band(slot.band) or @tally.credits.has(station) { continue }
+    wanted[station] = Entry { ..lost, contact: Contact { ..lost.contact, slot: station } }
+  }
+
+  wanted
+}
+
+// It's on a listed band and has no credit there, and it's needed again under one of its calls.
+pub spec fn Club.wants(self, station: Slot) -> Bool {
+  @rules.lists_band(station.band)
+    and not @tally.credits.has(station)
+    and any slot, _ in @needed { @rules.station(slot) == station }
 }
 
 // Those that are struck out or excluded are among them.

@@ -115,6 +115,48 @@ test "the loss of an excluded contact is held like any other" {
   expect club.give("ann", ["1200 20 K1A MA"]) == :held(:cut_short)
 }
 
+test "a station that still counts isn't needed when its suffix is listed" {
+  var club = Club.new(Map())
+  _ = club.give("ann", ["1200 20 K1A/P MA", "1201 20 K2A MA", "1202 20 K2A/P MA"])
+  club.restart("suffixes P")
+  expect club.tally.score() == 2 and club.shown_needs().is_empty()
+  _ = club.give("ann", ["X 1200 20 K1A/P MA", "1201 20 K2A MA", "1202 20 K2A/P MA"])
+  expect club.shown_needs() == ["K1A on 20m"]
+}
+
+test "needs for one station are shown as one, by the last that was lost, and none is forgotten" {
+  var club = Club.new(Map())
+  calls: List<Text> = ["K1A", "K1A/M", "K1A/P"]
+  for at, call in calls { _ = club.give("op{at}", ["1200 20 {call} R{at}"]) }
+  last = each(0..3)
+  for at in [(last + 1) % 3, (last + 2) % 3, last] { _ = club.give("op{at}", [end]) }
+
+  club.restart("suffixes P M")
+  expect Board.new(club, []).needed_again
+    == [board.Need { call: "K1A", band: "20m", region: "R{last}", was_in: "op{last}" }]
+
+  _ = club.give("cy", ["1300 20 K1A/M R0"])
+  expect club.shown_needs() == ["R1", "R2"]
+  club.restart("")
+  expect club.shown_needs() == ["K1A on 20m", "K1A/P on 20m", "R1", "R2"]
+}
+
+// This pins the answer to the open question in NOTES.md.
+test "a short call that has counted is needed again once its suffix isn't listed" {
+  var club = Club.new(Map(), rules_file.parse("suffixes P"))
+  _ = club.give("ann", ["1200 20 K1A/P MA"])
+  club.restart("")
+  expect club.tally.score() == 1 and club.shown_needs() == ["K1A on 20m"]
+  club.restart("suffixes P")
+  expect club.shown_needs().is_empty()
+}
+
+test "suffixes have no say in what's held" {
+  var club = Club.new(Map(), rules_file.parse(each("", "suffixes P")))
+  _ = club.give("ann", ["1200 20 K2A MA", "1201 20 K1A/P MA"])
+  expect club.give("ann", ["1200 20 K2A MA", "1159 20 K1A MA"]) == :held(:cut_short)
+}
+
 type Step = rewrite(operator: Few, List<Sample>) | restart(SampleRules)
 
 test "through any edits and changes of rules, the needs shown match a plain model" (

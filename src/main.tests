@@ -929,3 +929,28 @@ test "a bad suffix or a second list of them is refused, with its line" with scen
       == CommandResult { exit_code: 1, stderr: "clubscore: {mistake}\n" }
   })
 }
+
+// Saved before there were suffixes, under `regions MA NY`: K1A/P counts, and K2A/P is struck out.
+const layout_before_suffixes =
+  "842f27f63be84d8477867701610ab815e146d355036f62424d41424e59e0e000e0016282d32d5837c0d67b454b"
+    + "32412f5083006e45dd20fa47616e6e2e6c6f6701840a0ce437d8c667fd0082d32d5837c0d67b454b32412f501e"
+    + "00576ed3a16406424d41606247616e6e2e6c6f6785ee402c76397947ccd3ea00a2040a0ce437d8c667fd0082d3"
+    + "2d5837c0d67b454b31412f501e00d0dacfa16406424d410182d32d5837c0d67b454b32412f501e00576ed3a164"
+    + "06424d41600000"
+
+test "an earlier version's credits and needs are published by their short calls" with scenarios {
+  with_logs(() => {
+    remove_file("logs/bob.log")
+    write_file("logs/ann.log", file(["1200 20 K1A/P MA", "X 1201 20 K2A/P MA"]))
+    write_file("out/accepted.state", codec.from_hex(layout_before_suffixes) else panic("it's hex"))
+    write_file("rules.txt", "suffixes P")
+    _ = start_watching("--rules rules.txt")
+    expect score() == 1 and board().ends_with("Needed again:\n  K2A on 20m (MA), was in ann.log\n")
+    expect needs_in_json(json.decode<Board>(read_file("out/score.json") else "")) == ["K2A on 20m"]
+    expect read_file("out/worked.txt") == """
+      Call  Band  Region  Time             Log
+      K1A   20m   MA      2027-01-09 1200  ann.log
+
+      """
+  })
+}
