@@ -45,7 +45,7 @@ test "after any finished rewrites, the score and the needs match a plain model" 
     worked = Set.of(
       logs
         .flat_map(log => log.filter(sample => not sample.is_struck))
-        .map(sample => "K{sample.station}A on {if sample.is_on_40 { 40 } else { 20 }}m")
+        .map(sample => "{sample.call()} on {if sample.is_on_40 { 40 } else { 20 }}m")
     )
     ever_worked.add_all(worked)
     saved = bytes.try_decode<Saved>(bytes.encode(club.to_saved())) else panic("it reads back")
@@ -179,7 +179,8 @@ test "through any edits and changes of rules, the needs shown match a plain mode
     (worked, regions) = model_count(logs, contest)
     counting = Set.of(worked + regions.map(region => "region {region}"))
     ever_counted.add_all(counting)
-    needed = ever_counted.difference(counting).intersection(contest.within_reach())
+    known = Set.of(ever_counted.map(need => contest.shorten(need)))
+    needed = known.difference(counting).intersection(contest.within_reach())
     expect club.tally.score() == model_score(logs, contest)
     expect club.shown_needs().sorted()
       == needed.map(need => copy need.trim_prefix("region ")).sorted()

@@ -381,7 +381,8 @@ test "what's published and printed matches a plain model" (first_rules: SampleRu
       expect score() == model_score(logs, rules) and published.score == model_score(logs, rules)
 
       lacking = rules.within_reach().difference(counting(logs, rules))
-      needed = lacking.intersection(ever_counted).keys().sorted()
+      known = Set.of(ever_counted.map(need => rules.shorten(need)))
+      needed = lacking.intersection(known).keys().sorted()
       expect needs_in_text() == needed and needs_in_json(published) == needed
 
       missing = lacking.filter_map(need => copy try need.strip_prefix("region ")).sorted()

@@ -18,9 +18,14 @@ pub fn log_of(shorts: [Str]) -> Logbook { logbook.parse(file(shorts)) }
 pub data Sample { minute: Few, is_on_40: Bool, station: Few, region: Few, is_struck: Bool }
 pub type Few = Int where 0 <= it <= 2
 
+// These are one, two or three stations, depending on the rules.
+const calls: List<Text> = ["K1A", "K1A/P", "K1A/M/P"]
+
+pub fn Sample.call(self) -> Text { calls[@station] }
+
 pub fn Sample.short(self) -> Text {
   mark = if @is_struck { "X " } else { "" }
-  "{mark}120{@minute} {if @is_on_40 { 40 } else { 20 }} K{@station}A R{@region}"
+  "{mark}120{@minute} {if @is_on_40 { 40 } else { 20 }} {@call()} R{@region}"
 }
 
 pub fn file_of_samples(samples: [Sample]) -> Text {
@@ -34,6 +39,8 @@ pub data SampleRules {
   bands: Set<Bool> = Set(),  // as a Sample's is_on_40
   regions: Set<Few> = Set(),
   multiplies_per_band: Bool = false,  // only if there are bands
+  lists_p: Bool = false,
+  lists_m: Bool = false,
 }
 
 fn band_name(is_on_40: Bool) -> Str {
@@ -57,7 +64,17 @@ pub fn SampleRules.file(self) -> Text {
 
   for region in @regions { text.add("regions R{region}\n") }
   if @is_per_band() { text.add("multiply per-band\n") }
+  if @lists_p or @lists_m {
+    text.add("suffixes {if @lists_p { "P" } else { "" }} {if @lists_m { "M" } else { "" }}\n")
+  }
+
   text
+}
+
+// Gives "K1A/P on 20m" its short call, and leaves a region as it is.
+pub fn SampleRules.shorten(self, need: Str) -> Text {
+  without_p = if @lists_p { need.replace("/P on", " on") } else { copy need }
+  if @lists_m { without_p.replace("/M on", " on") } else { without_p }
 }
 
 fn SampleRules.lists_band(self, is_on_40: Bool) -> Bool {
@@ -82,7 +99,7 @@ pub fn SampleRules.within_reach(self) -> Set<Text> {
   for few in 0..=2 {
     for is_on_40 in [false, true] {
       if not @lists_band(is_on_40) { continue }
-      needs.add("K{few}A on {band_name(is_on_40)}")
+      for call in calls + ["K1A/M"] { needs.add("{call} on {band_name(is_on_40)}") }
       band = if @is_per_band() { "/{band_name(is_on_40)}" } else { "" }
       if @lists_region(few) { needs.add("region R{few}{band}") }
     }
@@ -101,7 +118,7 @@ pub fn model_count(
   for minute in 0..=2 {
     for log in logs {
       for sample in log {
-        slot = "K{sample.station}A on {if sample.is_on_40 { 40 } else { 20 }}m"
+        slot = rules.shorten("{sample.call()} on {band_name(sample.is_on_40)}")
         if sample.minute != minute or sample.is_struck or worked.has(slot) { continue }
         if rules.excludes(sample) { continue }
         worked.push(slot)
