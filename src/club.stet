@@ -7,7 +7,7 @@ import ./report { Report }
 import ./rewrites {
   Hold, Writer, adds_end_mark, is_logged_after_cut, looks_damaged, looks_unfinished, only_adds,
 }
-import ./rules { Multiplier, Rules }
+import ./rules { Multiplier, Rules, short_calls_stay }
 import ./score { Entry, Logs, Tally }
 
 // Each need is kept in the form that it counted in, even if the rules now put it out of reach or
@@ -99,6 +99,12 @@ pub proof fn restart_changes_nothing(club: Club, saved: Saved) {
     saved.rules,
     score.count(saved.logs, saved.rules),
   )
+
+  prove every slot, lost in saved.needed {
+    not club.tally.credits.has(slot) and lost.contact.slot == slot
+  }
+
+  prove every region in saved.needed_regions { not club.tally.regions.has(region) }
 }
 
 // Counts the same logs afresh under other rules.
@@ -124,6 +130,9 @@ pub proof fn wrong_rules_lose_nothing(club: Club, wrong: Rules) {
     back.logs == club.logs
       and back.tally == club.tally
       and (every slot, _ in club.needed { back.needed.has(slot) })
+      and (every station: Slot {
+        if club.wants(station) { back.wants(station) }
+      })
       and every region in club.needed_regions { back.needed_regions.has(region) }
   }
 
@@ -164,6 +173,21 @@ pub spec fn Club.wants(self, station: Slot) -> Bool {
   @rules.lists_band(station.band)
     and not @tally.credits.has(station)
     and any slot, _ in @needed { @rules.station(slot) == station }
+}
+
+// A lost credit is wanted by the name that it had, and nobody is sent after a call that could
+// never have a credit of its own.
+pub proof fn stations_go_by_short_calls(club: Club) {
+  claim every slot, _ in club.tally.credits { club.rules.station(slot) == slot }
+  claim every slot: Slot {
+    if club.wants(slot) { club.rules.station(slot) == slot }
+  }
+
+  prove every call: Text {
+    club.rules.station_of(club.rules.station_of(call)) == club.rules.station_of(call)
+  } by {
+    short_calls_stay(club.rules, call)
+  }
 }
 
 // Those that are struck out or excluded are among them.

@@ -57,6 +57,10 @@ pub fn Rules.exclusion(self, contact: Contact) -> Exclusion? {
 
 // The contact, with its station's short call in place of the one that was logged.
 pub fn Rules.as_counted(self, contact: Contact) -> Contact {
+  claim result.slot == @station(contact.slot) and result.time == contact.time
+  claim result.region == contact.region and result.is_struck == contact.is_struck
+  claim if @suffixes.is_empty() { result == contact }
+
   Contact { ..contact, slot: @station(contact.slot) }
 }
 
@@ -71,10 +75,14 @@ fn Rules.short_call(self, call: Str) -> Str {
   claim result == @station_of(call)
 
   if @suffixes.is_empty() { return call }
+
+  // These are found once, so that a call with very many endings takes just one pass.
   first_letter = call.bytes.find_where(byte => byte.is_letter()) else return call
   first_digit = call.bytes.find_where(byte => byte.is_digit()) else return call
   var short = call
   loop {
+    decreases short.size
+
     (rest, some(ending)) = short.cut_last('/') else return short
     if rest.size <= max(first_letter, first_digit) or not @suffixes.has(ending) { return short }
     short = rest
@@ -142,8 +150,28 @@ pub spec fn Rules.admits(self, contact: Contact) -> Bool {
 // A call that ends with a slash and a listed suffix is the same station as the call without them,
 // if that has a letter and a digit.
 pub spec fn Rules.station_of(self, call: Str) -> Str {
+  claim result.size <= call.size
+
   (rest, some(ending)) = call.cut_last('/') else return call
   if @suffixes.has(ending) and has_letter_and_digit(rest) { @station_of(rest) } else { call }
+}
+
+// Adding a listed ending to a call never makes another station.
+pub proof fn ending_keeps_station(rules: Rules, call: Str, suffix: Str, signed: Str) {
+  require has_letter_and_digit(call), rules.suffixes.has(suffix), not suffix.has('/')
+  require signed.bytes == call.bytes + ['/'] + suffix.bytes
+  claim rules.station_of(signed) == rules.station_of(call)
+}
+
+// A short call can't be shortened again.
+pub proof fn short_calls_stay(rules: Rules, call: Str) {
+  claim rules.station_of(rules.station_of(call)) == rules.station_of(call)
+}
+
+// Two sets can be equal and in different orders.
+pub proof fn same_station(a: Rules, b: Rules, call: Str) {
+  require a.suffixes == b.suffixes
+  claim a.station_of(call) == b.station_of(call)
 }
 
 spec fn has_letter_and_digit(call: Str) -> Bool {

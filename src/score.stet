@@ -1,7 +1,7 @@
 // Which contact gets the credit for each station and band, and the score that follows from that.
 import ./contact { Contact, Slot }
 import ./logbook { Logbook }
-import ./rules { Multiplier, Rules }
+import ./rules { Multiplier, Rules, same_station }
 
 // Each operator's log, by its file's name.
 pub type Logs = Map<Text, Logbook>
@@ -30,6 +30,11 @@ fn award_credits(logs: Logs, rules: Rules) -> Map<Slot, Entry> {
   var credits = Map<Slot, Entry>()
   for name, log in logs {
     for position, contact in log.contacts {
+      invariant every at in 0..position {
+        not rules.admits(log.contacts[at])
+          or is_covered(credits, name, at, rules.as_counted(log.contacts[at]))
+      }
+
       if contact.is_struck or rules.exclusion(contact) is not none { continue }
       entry = Entry { log: name, position, contact: rules.as_counted(contact) }
       slot = entry.contact.slot
@@ -87,6 +92,20 @@ spec fn is_covered(credits: Map<Slot, Entry>, log: Text, position: Int, contact:
           and (holder.log < log or holder.log == log and holder.position <= position))
 }
 
+// Whatever calls two credited lines were logged with, they aren't for one station on one band.
+pub proof fn one_credit_for_each_station(logs: Logs, rules: Rules, credits: Map<Slot, Entry>) {
+  require is_fair(credits, logs, rules)
+  claim every slot, credit in credits {
+    every other_slot, other in credits {
+      a = logs[credit.log].contacts[credit.position].slot
+      b = logs[other.log].contacts[other.position].slot
+      if a.band == b.band and rules.station_of(a.call) == rules.station_of(b.call) {
+        slot == other_slot
+      }
+    }
+  }
+}
+
 // There's only one fair way to give out the credits, whatever order the logs were read in.
 pub proof fn ties_have_one_outcome(
   logs: Logs,
@@ -112,6 +131,9 @@ pub proof fn one_tally(
   claim a == b
 
   prove every contact: Contact { rules.admits(contact) == same_rules.admits(contact) }
+  prove every contact: Contact { rules.as_counted(contact) == same_rules.as_counted(contact) } by {
+    same_station(rules, same_rules, contact.slot.call)
+  }
 
   ties_have_one_outcome(logs, rules, a.credits, b.credits)
   prove every region: Multiplier { a.regions.has(region) == b.regions.has(region) }
