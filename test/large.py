@@ -23,10 +23,10 @@ def save(name):
             file.write(f"QSO: {khz} CW 2027-01-09 {clock} W1AW 599 CT {call} 599 {region}\n")
 
 
-def fresh_count():
+def fresh_count(station=lambda call: call):
     regions = {}
     for _, khz, call, region in sorted((c for n in sorted(logs) for c in logs[n]), key=lambda c: c[0]):
-        regions.setdefault((khz, call), region)
+        regions.setdefault((khz, station(call)), region)
     return len(regions) * len(set(regions.values()))
 
 
@@ -94,6 +94,27 @@ finally:
     watcher.kill()
     watcher.wait()
 
+# And again under suffixes, with every contact in half of the logs now signing portable.
+for name in sorted(logs)[::2]:
+    logs[name] = [(t, khz, call + "/M/P", region) for t, khz, call, region in logs[name]]
+    save(name)
+with open("suffixes.txt", "w") as file:
+    file.write("suffixes P M QRP\n")
+
+
+def fresh_count_by_station():
+    return fresh_count(lambda call: call.split("/")[0])
+
+
+watcher = subprocess.Popen(command + ["--rules", "suffixes.txt"], stdout=subprocess.PIPE)
+try:
+    timed("restart under suffixes", lambda: None, fresh_count_by_station)
+    logs["op00.log"].append((1439, 7025, "N3NEW/QRP", "R1"))
+    timed("one contact added under suffixes", lambda: save("op00.log"), fresh_count_by_station)
+finally:
+    watcher.kill()
+    watcher.wait()
+
 # The largest log that's allowed is read to its end, and one byte more is refused.
 os.mkdir("largest")
 lines = "".join(f"QSO: 7025 CW 2027-01-09 1200 W1AW 599 CT K{n}A 599 MA".ljust(79) + "\n" for n in range(400000))
@@ -108,3 +129,11 @@ with open("largest/ann.log", "w") as file:
     file.write(lines)
 counted = subprocess.run([os.environ["PROGRAM"], "count", "--rules", "rules.txt", "largest"], capture_output=True)
 assert b"ann.log 0 0 0 400000" in b" ".join(counted.stdout.split()), counted.stderr
+
+# A call with millions of endings, and its letter far from its start, is shortened in one pass.
+call = "1" * 8_000_000 + "K"
+with open("largest/ann.log", "w") as file:
+    for signed in [call, call + "/P" * 8_000_000]:
+        file.write(f"QSO: 7025 CW 2027-01-09 1200 W1AW 599 CT {signed} 599 MA\n")
+counted = subprocess.run([os.environ["PROGRAM"], "count", "--rules", "suffixes.txt", "largest"], capture_output=True, timeout=60)
+assert b"ann.log 1 1 0 0" in b" ".join(counted.stdout.split()), counted.stderr
