@@ -52,6 +52,7 @@ first, and then to the earlier line.
     bands 40m 20m
     regions CT MA NY
     multiply per-band
+    suffixes P M QRP
 
 Every line is optional, and what's left out isn't limited. Order and case don't matter. Several
 `regions` lines add up, and the others appear once. `multiply` is `once`, the default, or `per-band`,
@@ -61,14 +62,20 @@ which needs `bands`. A mistake is reported with its line's number, and nothing i
   region isn't listed. It earns nothing, isn't a duplicate, and leaves the credit to the next one.
   The board counts each log's excluded contacts, and says why for the first ten.
 - **Under `per-band`,** a region multiplies once on each band, and is written `NY/20m`.
+- **With `suffixes`,** a call that ends with a slash and a listed suffix is the same station as the
+  call without that ending. Endings come off from the right while what's left has a letter and a
+  digit, so K1AB/P and K1AB/M/QRP are K1AB, but K1AB/MM, K1AB/P/7 and M/K1AB aren't. A suffix has
+  only letters and digits. worked.txt, needs and credits have the short call, and an exclusion, a
+  strike or a correction has the call as it was logged.
 - **With `regions`,** the board lists those that don't count yet, as `Missing: CT NY`. The JSON always
   has `missing_regions`, and `excluded` for each log.
 - **To change the rules,** restart with the same OUT. The accepted logs are counted afresh, held edits
   stay held, and whatever no longer counts is needed again. A need is hidden while the rules put it
   out of reach: a station on an unlisted band, a region that's unlisted or on an unlisted band, `NY`
-  under `per-band`, or `NY/20m` under `once`. It shows again when they allow it.
+  under `per-band`, or `NY/20m` under `once`. It shows again when they allow it. A need for K1AB/P is
+  shown as one for K1AB while `P` is listed, unless K1AB counts on that band.
 
-An OUT from a version without `--rules` still opens, but that version may not open it afterwards.
+An OUT from an earlier version still opens, but that version may not open it afterwards.
 
 ## When an edit is accepted
 
@@ -116,14 +123,19 @@ it lacks are withdrawn. They come back only if they're written again. There are 
 - Each station and band with a contact that's neither struck out nor excluded is credited to exactly
   one such contact: the first by time, log name and line. No other contact has credit. The same logs
   and rules can't give any other outcome.
+- A station has at most one credit on a band, however it signs. Just the listed endings come off a
+  call, as described above, and with no `suffixes` each contact counts under its logged call.
 - Whatever has counted, under any rules, either still counts or is kept as needed again, never both,
-  and nothing else is needed.
+  and nothing else is needed. That's in the form that it counted in, so K1AB/P is kept while it
+  counts as K1AB, but isn't shown.
 - Changing to any other rules and straight back gives the same logs, credits and regions, and keeps
   every need. What counted only under those other rules is then needed too.
 - Every board that's published has that score. It lists just the stations and regions that are needed
-  again and within the rules, and just the listed regions that are missing. The report of a change
-  names just those that it lost, which are within the rules. The watcher never takes its board for up
-  to date after the club has changed. Writing these out as text and JSON is only tested.
+  again and within the rules, and just the listed regions that are missing. A station is listed by its
+  short call, once for a band, and never while it has credit there under any call. The report of a
+  change names just those that it lost, which are within the rules. The watcher never takes its board
+  for up to date after the club has changed. Writing these out as text and JSON is only tested, and
+  so is which lost contact is shown for a station that had several calls.
 
 **Rewrites**
 - No accepted contact is changed or withdrawn by a file that can't be read, that ends inside a line,
