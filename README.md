@@ -126,8 +126,8 @@ it lacks are withdrawn. They come back only if they're written again. There are 
 - A station has at most one credit on a band, however it signs. Just the listed endings come off a
   call, as described above, and with no `suffixes` each contact counts under its logged call.
 - Whatever has counted, under any rules, either still counts or is kept as needed again, never both,
-  and nothing else is needed. That's in the form that it counted in, so K1AB/P is kept while it
-  counts as K1AB, but isn't shown.
+  and nothing else is needed. Each is kept in the form that it counted in, such as K1AB/P from before
+  `P` was listed.
 - Changing to any other rules and straight back gives the same logs, credits and regions, and keeps
   every need. What counted only under those other rules is then needed too.
 - Every board that's published has that score. It lists just the stations and regions that are needed
