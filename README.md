@@ -117,66 +117,78 @@ it lacks are withdrawn. They come back only if they're written again. There are 
 
 ## What's proved
 
+The proofs start from logs and rules that have already been read into lines, and trust what Linux
+says of a file and the time.
+
 **The score and the needs**
-- The score is always that of a fresh count of the accepted logs, under the rules in force. The
-  watcher counts by the rules that it was started with, and not by those that were saved.
-- Each station and band with a contact that's neither struck out nor excluded is credited to exactly
-  one such contact: the first by time, log name and line. No other contact has credit. The same logs
-  and rules can't give any other outcome.
-- A station has at most one credit on a band, however it signs. Just the listed endings come off a
-  call, as described above, and with no `suffixes` each contact counts under its logged call.
-- Whatever has counted, under any rules, either still counts or is kept as needed again, never both,
-  and nothing else is needed. Each is kept in the form that it counted in, such as K1AB/P from before
+- The score is always that of a fresh count of the accepted logs, under the rules that the watcher
+  was started with.
+- Each station has one credit on a band, however it signs, if it has a contact there that's neither
+  struck out nor excluded. The first of those gets it: by time, then log name, then line. No other
+  contact has credit, and the same logs and rules always give the same outcome.
+- Just the listed endings come off a call, as described above. With no `suffixes`, each contact
+  counts under its logged call.
+- Whatever has counted, under any rules, either still counts or is kept as needed again, never both.
+  Nothing else is needed. A need is kept in the form that it counted in, such as K1AB/P from before
   `P` was listed.
-- Changing to any other rules and straight back gives the same logs, credits and regions, and keeps
-  every need. What counted only under those other rules is then needed too.
-- Every board that's published has that score. It lists just the stations and regions that are needed
-  again and within the rules, and just the listed regions that are missing. A station is listed by its
-  short call, once for a band, and never while it has credit there under any call. The report of a
-  change names just those that it lost, which are within the rules. The watcher never takes its board
-  for up to date after the club has changed. Writing these out as text and JSON is only tested, and
-  so is which lost contact is shown for a station that had several calls.
+- Changing to other rules and straight back gives the same logs, credits and regions, and loses no
+  need. But what counted only under those other rules is then needed too, and an old need may show
+  another contact's region and log.
+- Every published board has that score. It lists just the needs that the rules don't hide, and just
+  the listed regions that are missing. A needed station is listed once for a band, by its short call,
+  and never while it has credit there.
+- The report of a change calls a station or a region needed again just if that change lost it.
+- The watcher never takes its board for up to date while the score, the regions or the needs on it
+  are wrong. That any other change is published and saved, such as credit passing to another log, is
+  only tested.
 
 **Rewrites**
-- No accepted contact is changed or withdrawn by a file that can't be read, that ends inside a line,
-  or that was first seen as it is now less than the settling time ago.
-- Nor is one by a file with fewer contacts that may be open for writing, or that has no
-  `END-OF-LOG:` and is just the start of the old version, or has lost that mark, or has no contact
-  with the call or the minute of the old last one.
-- A file only passes for closed if Linux said so before it was read, or couldn't say and inotify's
-  record has no unclosed write. Keeping that record is only tested.
-- A rewrite that keeps, corrects, mends or deletes each line in turn withdraws no contact that it has
-  yet to write, wherever it stops, unless it stops at an `END-OF-LOG:` beyond any that used to have
-  contacts after them. A correction here keeps the call or the minute. That holds with shared
-  minutes, repeated calls and doubled lines. Placing unreadable lines among the contacts is only
-  tested.
-- That still holds if new contacts, not struck out, are then appended, for as long as the log has
-  fewer contacts than it had.
-- If a writer stalls with its file open, and the old and the new version are both in time order,
-  then whatever it has inserted, the file is only accepted if it already has a line, perhaps struck
-  out, for the station and band of each contact that the new version keeps unchanged. That's for a
-  file that's written from the start, and not overwritten in place.
+
+In these, the old version is the last one that was accepted.
+- A new log is always accepted, and so is a version that only adds contacts to the end of the old
+  one. Contacts that are appended after a held edit wait with it.
+- A change to one log leaves the other logs alone, and the contest's rules never affect whether it's
+  held.
+- A file changes or withdraws no contact if it can't be read, ends inside a line, or hasn't yet
+  stayed the same for the settling time.
+- Nor does a file with fewer contacts that may be open for writing. It only passes for closed if
+  Linux said so before it was read, or if Linux couldn't say and no unclosed write is on record.
+- Nor does a file with fewer contacts and no `END-OF-LOG:` at its end, if any of these is so: the old
+  version ended with that mark, the file is just the start of the old version, or none of its contacts
+  has the call or the minute of the old last one.
+- A rewrite that goes through the log in order, and stops short, withdraws no contact that it has yet
+  to write. It may keep, mend or delete each line, or correct it and keep its call or its minute. The
+  exception is if it stops at an `END-OF-LOG:` beyond any that used to have contacts after them.
+- That still holds if new contacts, not struck out, are then appended on lines of their own, for as
+  long as the log has fewer contacts than it had. It doesn't if the rewrite died just after `X-`,
+  which strikes out the next contact (REVIEWS.md, bug 2).
+- A writer that stalls with its file open is held until it has written a line, perhaps a struck one,
+  for the station and band of each contact that it's going to keep unchanged. That's whatever it has
+  inserted, but only if both versions are in time order and the file isn't overwritten in place.
 - An edit that loses or changes a contact and gains an unreadable line is held, unless it has as many
   contacts as before and ends with a new one that's later than the old last one.
-- A new log or an append is always accepted, and a change to one log leaves the others alone.
-- The contest's rules never affect whether an edit is held.
 
 **Saving**
 - What's saved reads back, and restores to the same logs, rules, needs, credits and regions.
 - Loading gives what accepted.state holds, and starts afresh only if that file is missing.
 - accepted.state is saved, durably, before the board's files are, and a failure stops the rest.
 
-The proofs start from logs and rules that have been parsed, and trust what Linux says of a file and
-the time. These are only tested: reading Cabrillo, the rules file and an earlier version's state,
-when each file is looked at, the other reasons to hold an edit and that finished ones get through,
-which reason is given for an exclusion, the table of logs, warnings, worked.txt, the rest of what's
-printed, and that the disk keeps what's saved.
+**Only tested**
+- Reading Cabrillo, the rules file and an earlier version's state, and placing unreadable lines among
+  the contacts.
+- When each file is looked at, keeping inotify's record of unclosed writes, the other reasons to hold
+  an edit, and that finished edits get through.
+- Writing the board and the reports as text and JSON, the table of logs, warnings, worked.txt, the
+  rest of what's printed, which reason is given for an exclusion, and which lost contact is shown for
+  a station that had several calls.
+- That the disk keeps what's saved.
 
 The tests cut rewrites of busy logs at every byte, try one-line edits to them, compare the whole
 watcher with a plain model across changes of rules, cut the power, fill the disk, and run the built
 program against real writers that stall and die. With 200,000 contacts, it publishes a change in
 about half a second.
 
-The logs are never written to. The runtime checks that the program writes only in OUT, and the
-compiler that only the code which opens that folder and publishes in it writes at all. That the
-four files' names aren't logs' names, if OUT is LOGS, is only tested.
+The runtime checks that the program writes only in OUT, and the compiler that only the code which
+opens that folder and publishes in it writes at all. So logs that are outside OUT are never written
+to. If OUT is LOGS or contains it, that's only tested, and there's a known exception: a link with the
+name of one of the board's files is followed, and can overwrite a log (REVIEWS.md, bug 1).
