@@ -3,6 +3,7 @@ import codec
 import file_details
 import io
 import json
+import system
 import tasks
 import server/scenarios {
   CommandResult, HostProcess, main_host, power_loss, set_disk_fault, read_file, remove_file,
@@ -492,6 +493,56 @@ test "the logs are left alone, even if the board is published among them" with s
     wait(1m)
     expect read_file("logs/score.txt") == run_command("count logs").stdout
     expect read_file("logs/ann.log") == ann and read_file("logs/bob.log") == bob
+  })
+}
+
+fn link(at: Path, to: Path) {
+  main_host().run_function(() => file_details.make_symlink(to, at))
+}
+
+test "a link with a published name is never written through, and is named until it's removed"
+    with scenarios {
+  with_logs(() => {
+    (out, to_logs) = each(("logs", ""), (".", "logs/"), ("out", "../logs/"))
+    name = each("score.txt", "score.json", "worked.txt", "accepted.state")
+    target = each("ann.log", "new.log")
+    at = system.any_path("{out}/{name}")
+
+    // The state is read at the start, so a link to a log by then is refused as a damaged state.
+    is_there_first = name != "accepted.state" and each(false, true)
+    main_host().run_function(() => io.make_folders("out"))
+    if is_there_first { link(at, system.any_path("{to_logs}{target}")) }
+    was = read_file("logs/{target}")
+    process = start_command("watch logs {out}")
+    wait(1s)
+    if not is_there_first {
+      main_host().run_function(() => io.remove(at))
+      link(at, system.any_path("{to_logs}{target}"))
+    }
+
+    write_file("logs/cy.log", file(["1205 20 K4A GA"]))
+    wait(20s)
+    expect read_file("logs/{target}") == was and not process.stdout().contains("cy.log")
+    expect process.stderr().lines() is [line]
+      and line.contains("can't publish")
+      and line.contains(name)
+
+    main_host().run_function(() => io.remove(at))
+    wait(10s)
+    published = main_host().run_function(() => io.read_text(system.any_path("{out}/score.txt")))
+    expect published == run_command("count logs").stdout
+    expect process.stdout().count("cy.log: new log") == 1
+    expect process.stderr().ends_with("working again\n")
+  })
+}
+
+test "the output folder itself may be a link" with scenarios {
+  with_logs(() => {
+    main_host().run_function(() => io.make_folders("real"))
+    link("out", "real")
+    process = start_watching()
+    expect read_file("real/score.txt") == run_command("count logs").stdout
+    expect process.stderr() == ""
   })
 }
 
