@@ -9,7 +9,7 @@
 3. When a contact is struck out, or an edit excludes it, its credit passes to the next eligible contact.
 4. A file caught in mid-rewrite never withdraws contacts, even if the watcher restarts meanwhile. The owner has accepted the limits in README.md, "What can't be caught". The contest's rules never affect whether an edit is held.
 5. We're told of every station and region that is needed again and within the rules, and of nothing else. Whatever has counted, under any rules, and doesn't now is needed again.
-6. The watcher never changes an operator's log.
+6. The watcher never changes an operator's log. It never writes through a link in the output folder.
 7. Restarting under the wrong rules, and then the right ones, loses no contact and no need.
 8. A contest that never uses `suffixes` gets the same answers as before there was such a line.
 
@@ -28,6 +28,7 @@
 - A miscopied call that's corrected is needed again, since others may have skipped that station. It stays listed until it's worked on that band.
 - Nothing is published or printed until it's saved. If saving fails, the old board stays, and the watcher tries again at each poll. A kill can lose printed lines, but not their effect on the board.
 - One watcher at a time may use an output folder. It refuses to start if accepted.state can't be decoded, or its needs contradict its logs. That file has no checksum.
+- The output files are saved in the order accepted.state, worked.txt, score.json, score.txt, and a symbolic link stops that file and those after it. A hard link is just replaced. An accepted.state that's a link at the start is still read through it, so one that leads to a log, or out of the folder, keeps the watcher from starting.
 - A file that's removed from the output folder comes back at the next change.
 - A rules file may begin with a byte-order mark, and its last line needs no line break. A `#` only begins a comment at the start of a line. A band or a region may be listed twice.
 - Only one mistake in a rules file is reported: the first line that's bad or repeated, or else a `to` before `from`, or else a `per-band` without `bands`.

@@ -29,6 +29,8 @@ After the two new logs, it prints the correction, and then you see the board:
   (who has each credit) and accepted.state (the accepted logs, for a restart). Use a new OUT for
   each contest. `--settle 1s` is how long an edited log has to stay the same. Changes are noticed at
   once by inotify, and `--poll 5s` is how often every log is read anyway, as a network disk needs.
+  OUT may be a symbolic link, but its four files may not. If one is, publishing fails, and the file
+  is named on standard error. The watcher carries on once the link is removed.
 - `clubscore count LOGS` prints the board for the files exactly as they are now, finished or not.
 
 Either takes `--rules FILE`, exits with 2 for a wrong command line, and with 1 if it can't start.
@@ -190,5 +192,5 @@ about half a second.
 
 The runtime checks that the program writes only in OUT, and the compiler that only the code which
 opens that folder and publishes in it writes at all. So logs that are outside OUT are never written
-to. If OUT is LOGS or contains it, that's only tested, and there's a known exception: a link with the
-name of one of the board's files is followed, and can overwrite a log (REVIEWS.md, bug 1).
+to. If OUT is LOGS or contains it, the files are proved to be saved only by a call that follows no
+link. That their names are never a log's is only tested.

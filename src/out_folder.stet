@@ -35,7 +35,9 @@ pub fn OutFolder.reopen_if_lost(edit self) -> Bool {
   true
 }
 
-fn OutFolder.state_file(self) -> Path { "{@path}/accepted.state" }
+const state_name = "accepted.state"
+
+fn OutFolder.state_file(self) -> Path { "{@path}/{state_name}" }
 
 // Without this, a restart in the middle of a rewrite would take half a log for the whole of it.
 pub fn OutFolder.load(self) -> Club {
@@ -57,19 +59,30 @@ pub fn OutFolder.load(self) -> Club {
 // The logs are saved first, so that no crash can lose a contact that has been on the board.
 pub fn OutFolder.publish(self, accepted: Club, shown: Board) {
   proved require shown.shows(accepted)
-  claim before io.save(path, contents, is_durable) {
-    if io.save.calls.size == 0 {
-      path == @state_file() and contents == bytes.encode(accepted.to_saved()) and is_durable
+  claim before io.Folder.save(_, name, contents, _, is_durable) {
+    if io.Folder.save.calls.size == 0 {
+      name == state_name and contents == bytes.encode(accepted.to_saved()) and is_durable
     } else {
-      io.save never failed
+      io.Folder.save never failed
     }
   }
 
-  claim never uses files except [io.save]
-  claim if succeeds { io.save.calls.size == 4 and io.save never failed }
+  // A link here could lead to a log. A Folder refuses one, where io.save would write through it.
+  claim never uses files except [files.read, io.Folder.open_to_edit, io.Folder.save]
+  claim before io.Folder.open_to_edit(path) { path == @path }
+  claim if succeeds {
+    io.Folder.save.calls.size == 4 and io.Folder.save never failed
+  }
 
-  io.save(@state_file(), bytes.encode(accepted.to_saved()))
-  io.save("{@path}/worked.txt", board.worked_list(accepted))
-  io.save("{@path}/score.json", json.pretty(json.encode(shown)) + "\n")
-  io.save("{@path}/score.txt", shown.to_text())
+  folder = io.Folder.open_to_edit(@path)
+  save(folder, state_name, bytes.encode(accepted.to_saved()))
+  save(folder, "worked.txt", board.worked_list(accepted))
+  save(folder, "score.json", json.pretty(json.encode(shown)) + "\n")
+  save(folder, "score.txt", shown.to_text())
+}
+
+// The Folder would refuse a link too, but the runtime then logs that, which can block.
+fn save(folder: io.Folder, name: Str, contents: [u8]) {
+  if folder.stat(name)?.kind is some(:link) { fail folder.error(name, :link) }
+  folder.save(name, contents)
 }

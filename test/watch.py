@@ -165,10 +165,20 @@ try:
     write("ann.log", qso(9, "K8A"), "a")
     wait_for_contacts(126)
 
-    # The complaint has waited for it.
+    # A link takes the place of the board's last file, and publishing goes on once it's removed.
+    os.remove("out/score.txt")
+    os.symlink("worked.txt", "out/score.txt")
+    write("ann.log", qso(10, "K7A"), "a")
+    wait_for_contacts(127)
+    time.sleep(0.5)
+    os.remove("out/score.txt")
+    write("ann.log", qso(11, "K6A"), "a")
+    wait_for_contacts(128)
+
+    # The complaints have waited for it.
     termios.tcflow(terminal, termios.TCOON)
     shown = b""
-    while b"clubscore: can't read the logs" not in shown:
+    while b"clubscore: can't read the logs" not in shown or b"out/score.txt" not in shown:
         assert select.select([screen], [], [], 20)[0], shown
         shown += os.read(screen, 4096)
 finally:
