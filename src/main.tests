@@ -127,6 +127,30 @@ test "a log that's emptied, cut short or removed keeps its contacts, with one wa
   })
 }
 
+const four_contacts: List<Str> = [
+  "1200 20 K1AB MA", "1201 20 K2CD NY", "1202 20 K3EF PA", "1203 20 K4GH GA",
+]
+
+test "a rewrite that dies inside X-QSO: is still held after the next contact, until it's confirmed"
+    with scenarios {
+  scenarios.run(main, autostart: false, () => {
+    write_file("logs/ann.log", file(four_contacts))
+    _ = start_watching()
+    left = file(four_contacts[..1]) + each("X", "X-", "X-Q")
+    logged = left + file([each("1203 20 K5IJ TX", "1230 40 K4GH GA")])
+    for contents in [left, logged] {
+      write_file("logs/ann.log", contents)
+      wait(10s)
+      expect score() == 16 and board().contains("ann.log: its latest version is held")
+    }
+
+    // After the other two, the line can't be read, and has to be mended first.
+    write_file("logs/ann.log", logged + "END-OF-LOG:\n")
+    wait(10s)
+    expect score() == if left.ends_with("X-") { 1 } else { 16 }
+  })
+}
+
 test "watch doesn't start without its logs, or with no time to settle" with scenarios {
   with_logs(() => {
     expect run_command("watch nowhere out").exit_code == 1
