@@ -3,6 +3,7 @@
 // Contacts often share a minute or a call, so a new line may stand for any of several old ones.
 // Only the earliest of those is certain to have been reached.
 import ./changes { could_be }
+import ./contact { Contact }
 import ./logbook { Row }
 
 // True if `after` could be the start of a rewrite that has yet to write a contact which it lacks.
@@ -84,11 +85,14 @@ pub spec fn is_cut_rewrite(before: [Row], after: [Row]) -> Bool {
   }
 }
 
-// The same, and then its program has logged any number of new contacts.
+// The same, and then its program has logged any number of new contacts. They may be struck out, as
+// the first one is if the writer stopped just after an `X-`.
 pub spec fn is_cut_then_logged(before: [Row], after: [Row]) -> Bool {
   any cut in 0..=after.size {
     is_cut_rewrite(before, after[..cut]) and every at in cut..after.size {
-      after[at] is some(contact) and not contact.is_struck and not before.has(after[at])
+      after[at] is some(contact)
+        and not before.has(after[at])
+        and not before.has(some(Contact { ..contact, is_struck: false }))
     }
   }
 }

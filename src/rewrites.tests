@@ -267,6 +267,48 @@ test "wherever a busy log's rewrite is cut, no contact that it has yet to write 
   }
 }
 
+// What comes before each line, in both versions.
+table Filler | text: Str {
+  nothing    | ""
+  own_header | "X-NOTE: rig\n"
+  header     | "NAME: Ann\n"
+  comment    | "# rig\n"
+  end_mark   | "END-OF-LOG:\n"
+}
+
+type Logged = List<Sample> where it.size <= 2
+
+test "nor is one if its program then logs new contacts, until the log is as long as it was" (
+  rewrite: BusyRewrite,
+  filler: Filler,
+  logged: Logged,
+) {
+  accepted = logbook.parse(rewrite.map(((was, _)) => filler.text + was.written()).join(""))
+  appended = samples.file_of_samples(
+    logged.filter(
+      sample => not rewrite.any(
+        ((was, _)) => was is :readable(known)
+          and known == Sample { ..sample, is_struck: known.is_struck }
+      )
+    )
+  )
+
+  var written = ""
+  for index, (line, edit_) in rewrite {
+    to_come = rewrite[index..].filter(((_, each)) => each is not :delete)
+    owed = logbook.parse(to_come.map(((was, _)) => was.written()).join("")).contacts
+    next = filler.text + line.rewritten(edit_)
+    for size in 0..next.size {
+      found = logbook.parse(concat([written, next.bytes[..size], appended]))
+      expect found.contacts.size >= accepted.contacts.size
+        or judge(accepted, found, :done) is :hold(_)
+        or owed.all(contact => found.contacts.has(contact))
+    }
+
+    written.add(next)
+  }
+}
+
 test "a line that's corrected to match the last one isn't taken for the log's end" {
   // The whole rewrites would have gone on to b, and then to the last line.
   expect verdict([a, b, "X {a}"], ["X {a}"]) == :hold(:cut_short)
