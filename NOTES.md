@@ -19,7 +19,7 @@
 - While an edit is held, contacts that are appended to that log wait with it.
 - A line that can't be read isn't counted. The first ten in each log are listed on the board.
 - An edit that loses or changes a contact and gains an unreadable line is held until that line is mended or deleted, or logging resumes. Unreadable lines are told apart by their text.
-- An edit that deletes contacts and also reorders the rest, or corrects the last one, needs `END-OF-LOG:`, or new contacts until the log is as long as it was. So may one that deletes several lines of the log's last minute, or that strikes out the last contact and deletes a line just before it.
+- An edit that deletes contacts and also reorders the rest, or corrects the last one (struck out or not), needs `END-OF-LOG:`, or new contacts until the log is as long as it was. So may one that deletes several lines of the log's last minute, or that strikes out the last contact and deletes a line just before it.
 - If a log's last contact has too late a time and is deleted, new contacts don't confirm that until they're later still. It takes `END-OF-LOG:` in a closed file. Correcting it or striking it out has no such wait.
 - A line that begins with `#` is a comment, whatever follows. A contact that's joined to a header isn't counted, and gets a warning, but one that directly follows `END-OF-LOG:` counts.
 - An `END-OF-LOG:` that has had contacts after it confirms nothing. It takes one more.

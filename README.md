@@ -108,8 +108,9 @@ it lacks are withdrawn. They come back only if they're written again. There are 
 - **Any rewrite dies, and the program then appends to what's left.** The loss is accepted once the
   log has as many contacts as before. So if a rewrite of three contacts dies after the first, and two
   new ones are logged, the two that it lost are withdrawn. It can be accepted sooner if what's
-  appended is `END-OF-LOG:`, a struck line, or one of the old contacts exactly as it was. So when the
-  board says that a log may have been cut short, restore it before you log on.
+  appended is `END-OF-LOG:`, or one of the old contacts again, struck out or not. So when the board
+  says that a log may have been cut short, restore it before you log on. A contact that's appended
+  just after an `X-` is read as struck out.
 - **A rewrite that inserts or reorders lines, or overwrites in place, dies or stalls.** Changing both
   a contact's call and its minute counts as inserting one. A stalled writer is caught by its open
   file, unless what it has written meets 3, as it can if the old or the new version is out of time
@@ -161,9 +162,9 @@ In these, the old version is the last one that was accepted.
 - A rewrite that goes through the log in order, and stops short, withdraws no contact that it has yet
   to write. It may keep, mend or delete each line, or correct it and keep its call or its minute. The
   exception is if it stops at an `END-OF-LOG:` beyond any that used to have contacts after them.
-- That still holds if new contacts, not struck out, are then appended on lines of their own, for as
-  long as the log has fewer contacts than it had. It doesn't if the rewrite died just after `X-`,
-  which strikes out the next contact (REVIEWS.md, bug 2).
+- That still holds if new contacts are then appended, for as long as the log has fewer contacts than
+  it had. They may be read as struck out, as one is after `X-`. A contact that's joined to any other
+  part of a line is only tested.
 - A writer that stalls with its file open is held until it has written a line, perhaps a struck one,
   for the station and band of each contact that it's going to keep unchanged. That's whatever it has
   inserted, but only if both versions are in time order and the file isn't overwritten in place.

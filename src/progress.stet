@@ -21,9 +21,7 @@ pub fn may_be_cut_then_logged(before: [Row], after: [Row]) -> Bool {
 
   known = Set.of(before)
   var cut = after.size
-  while cut > 0 and after[cut - 1] is some(last) and not last.is_struck and not known.has(last) {
-    cut -= 1
-  }
+  while cut > 0 and after[cut - 1] is some(last) and is_new(last, known) { cut -= 1 }
 
   prove every later in cut..=after.size {
     if is_cut_rewrite(before, after[..later]) { is_cut_rewrite(before, after[..cut]) }
@@ -32,6 +30,11 @@ pub fn may_be_cut_then_logged(before: [Row], after: [Row]) -> Bool {
   }
 
   may_be_cut(before, after[..cut])
+}
+
+// A line that's struck out may be a new contact too, but not if it's just an old one struck out.
+fn is_new(contact: Contact, known: Set<Row>) -> Bool {
+  not known.has(contact) and not known.has(Contact { ..contact, is_struck: false })
 }
 
 // The start of a rewrite that's been cut is one too.

@@ -25,8 +25,9 @@ test "the last contact can be corrected or struck out" {
 }
 
 test "correcting the last contact along with a deletion takes an end mark, or a newer contact" {
-  expect verdict([a, b, c], [a, "1204 40 K3B PA"]) == :hold(:cut_short)
-  expect verdict([a, b, c], [a, "1204 40 K3B PA", each(end, d)]) == :rewrite
+  corrected = each("1204 40 K3B PA", "X 1204 40 K3B PA")
+  expect verdict([a, b, c], [a, corrected]) == :hold(:cut_short)
+  expect verdict([a, b, c], [a, corrected, each(end, d)]) == :rewrite
 }
 
 test "deleting the last contact takes an end mark, or a newer contact" {
@@ -87,6 +88,7 @@ test "nor does one that has the call or the minute of the old last contact" {
 test "what's appended after a rewrite has died can pass for a finished edit" {
   expect verdict([a, b, c], [a, d, "1208 20 K5A OH"], each(:done, :has_open)) == :rewrite
   expect verdict([a, b, c], [a, each(c, end)]) == :rewrite
+  expect verdict([a, b, each(c, "X {c}")], [a, "X {c}"]) == :rewrite  // c has followed an X-.
 }
 
 test "so can a rewrite that inserts, reorders or overwrites lines, and stops" {
