@@ -60,3 +60,49 @@ test "a header may talk of contacts, and one can be commented out" {
   expect parse("SOAPBOX: best QSO: DL1AB\n# {first}END-OF-LOG: 73\n")
     == Logbook { final_end_marks: 1 }
 }
+
+// Pieces of a line, which make contacts, mistyped ones and mere talk of them.
+table Piece  | text: Str {
+  tag        | "QSO:"
+  lower_tag  | "qso:"
+  struck_tag | "X-QSO:"
+  end_mark   | "END-OF-LOG:"
+  comment    | "#"
+  space      | " "
+  tab        | "\t"
+  number     | "14025"
+  word       | "fun"
+  accented   | "é"
+  middle     | " CW 2027-01-09 1500 W1AW CT "
+  ending     | "N1NEW ME"
+  contact    | " 3525 CW 2027-01-09 1500 W1AW CT N1NEW ME"
+}
+
+fn text_of(pieces: [Piece]) -> Text { pieces.map(piece => copy piece.text).join("") }
+
+test "whatever follows QSO: after an end mark is read as on a line of its own, but for its number" (
+  pieces: List<Piece>,
+) {
+  mark = each("END-OF-LOG:", "end-of-log: \r")
+  rest = each("QSO:", "x-qso:") + text_of(pieces) + each("", "\n", "\n{struck}oops\n")
+  var expected = parse("{first}{mark}\n{rest}")
+  for edit bad in expected.bad_lines { bad.number -= 1 }
+  expect parse("{first}{mark}{rest}") == expected
+}
+
+test "a header is warned of just if a QSO: in it has eight words after it, and a digit first" (
+  pieces: List<Piece>,
+) {
+  header = each("SOAPBOX:", "X-NOTE: a", "X-QQSO:", "end-of-log: 73") + text_of(pieces)
+  is_joined = any at in 0..header.size {
+    header.bytes[at..].lower_ascii().strip_prefix("qso:") is some(rest)
+      and rest.words().count() >= 8
+      and rest.trim()[0].is_digit()
+  }
+
+  log = parse("{header}\n")
+  expect log.bad_lines.map(bad => bad.problem) == if is_joined { [:joined] } else { [] }
+  expect log.contacts.is_empty()
+  expect log.final_end_marks == if header.starts_with("end") { 1 } else { 0 }
+  expect parse("# {header}\n") == Logbook {}
+}
