@@ -21,7 +21,7 @@
 - An edit that loses or changes a contact and gains an unreadable line is held until that line is mended or deleted, or logging resumes. Unreadable lines are told apart by their text.
 - An edit that deletes contacts and also reorders the rest, or corrects the last one (struck out or not), needs `END-OF-LOG:`, or new contacts until the log is as long as it was. So may one that deletes several lines of the log's last minute, or that strikes out the last contact and deletes a line just before it.
 - If a log's last contact has too late a time and is deleted, new contacts don't confirm that until they're later still. It takes `END-OF-LOG:` in a closed file. Correcting it or striking it out has no such wait.
-- A line that begins with `#` is a comment, whatever follows. A contact that's joined to a header isn't counted, and gets a warning, but one that directly follows `END-OF-LOG:` counts.
+- A line that begins with `#` is a comment, whatever follows. Blanks may come between `END-OF-LOG:` and a contact on its line. The mark still counts if other text follows it, even with a contact joined to that.
 - An `END-OF-LOG:` that has had contacts after it confirms nothing. It takes one more.
 - Case doesn't matter in calls or regions, zone 05 is zone 5, and K1AB/P is another station than K1AB unless `suffixes` lists P. A suffix is compared as text, so 07 isn't 7.
 - A changed line is reported as a correction if it keeps its call or its minute, and otherwise as a removal and an addition. One that keeps its call, band and minute is matched first. Here, and in deciding whether to hold an edit, the call is as it was logged, with any suffix.

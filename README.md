@@ -40,6 +40,15 @@ Either takes `--rules FILE`, exits with 2 for a wrong command line, and with 1 i
 Each file in LOGS that ends in .log or .cbr is one operator's log, in Cabrillo. The region is the
 last word of the received exchange. To strike out a contact, change `QSO:` to `X-QSO:`, or delete it.
 
+A program may append to a line that has no line break. Text after `END-OF-LOG:` that begins with
+`QSO:` or `X-QSO:` is read as if it had a line of its own, but keeps the mark's line number. Otherwise
+a contact that's joined to a header isn't counted, and is warned of if a `QSO:` there is followed by
+eight or more words, the first beginning with a digit. Case doesn't matter.
+
+So a joined contact **gets no warning** if its `QSO:` is mistyped or it's on a `#` line, nor, unless it
+directly follows `END-OF-LOG:`, if it has fewer words or its frequency doesn't begin with a digit. An
+edit that makes such a typo passes for a deletion. A header that only quotes a contact is warned of.
+
 The score is the number of credited contacts times the number of regions among them. For each
 station and band, the earliest contact gets the credit. A tie goes to the log whose name sorts
 first, and then to the earlier line.

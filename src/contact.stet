@@ -49,6 +49,9 @@ pub fn Contact.logged_time(self) -> Text {
 
 pub fn Contact.describe(self) -> Text { "{@slot.describe()} ({@region}, {@logged_time()})" }
 
+// A contact has this many words after its tag if each exchange is a single word.
+pub const min_words = 8
+
 // Reads what follows a line's tag: the frequency, mode, date and time, then the call and exchange
 // that were sent, then those that were received, and perhaps a transmitter's number.
 pub fn parse(line: [u8], is_struck: Bool) -> Contact {
@@ -56,7 +59,7 @@ pub fn parse(line: [u8], is_struck: Bool) -> Contact {
   if not line.is_ascii() or line.has(':') { fail Problem.bad_exchange }
   text = line.utf8_lossy().upper_ascii()
   words = text.words().list()
-  if words.size < 8 { fail Problem.bad_exchange }
+  if words.size < min_words { fail Problem.bad_exchange }
 
   band = parse_band(words[0]) else fail Problem.bad_frequency
   logged_at = parse_time(words[2], words[3]) else fail Problem.bad_time

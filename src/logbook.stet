@@ -38,11 +38,10 @@ pub fn Logbook.rows(self) -> List<Row> {
   rows
 }
 
-type Line = qso(Contact) | end_mark | other
-
 const header_tags: List<Text> = [
   "START-OF-LOG", "CALLSIGN", "CONTEST", "CERTIFICATE", "CLAIMED-SCORE", "CLUB", "CREATED-BY",
   "EMAIL", "GRID-LOCATOR", "LOCATION", "NAME", "OPERATORS", "OFFTIME", "SOAPBOX", "ARRL-SECTION",
+  "END-OF-LOG",
 ]
 
 const header_prefixes: List<Text> = ["CATEGORY", "ADDRESS", "X-"]
@@ -55,15 +54,19 @@ pub fn parse(file: [u8]) -> Logbook {
   var log = Logbook {}
   for index, untrimmed in lines {
     var line = untrimmed.trim()
-    if index == lines.size - 1 and not line.equals_no_case_ascii(end_mark) {
-      log.has_partial_line = not line.is_empty()
-      break
-    }
+    has_line_break = index < lines.size - 1
 
     // An end mark needs no line break, so the next contact may be appended to its line.
-    if line.first_items(end_mark.size).equals_no_case_ascii(end_mark) and ends_with_contact(line) {
-      log.final_end_marks += 1
-      line = line[end_mark.size..].trim()
+    if begins_with(line, end_mark) {
+      rest = line[end_mark.size..].trim()
+      ends_here = rest.is_empty() or begins_with(rest, "QSO:") or begins_with(rest, "X-QSO:")
+      if ends_here or has_line_break { log.final_end_marks += 1 }
+      if ends_here { line = rest }
+    }
+
+    if not has_line_break {
+      log.has_partial_line = not line.is_empty()
+      break
     }
 
     parsed = parse_line(line) catch problem {
@@ -72,38 +75,41 @@ pub fn parse(file: [u8]) -> Logbook {
       continue
     }
 
-    match take parsed {
-      :qso(contact) => {
-        log.contacts.push(contact)
-        log.inner_end_marks += replace(edit log.final_end_marks, 0)
-      }
-      :end_mark => log.final_end_marks += 1
-      :other => {}
-    }
+    log.contacts.push(parsed else continue)
+    log.inner_end_marks += replace(edit log.final_end_marks, 0)
   }
 
   log
 }
 
-fn parse_line(line: [u8]) -> Line {
-  if line.is_empty() or line.starts_with("#") { return :other }
+// Returns none for a blank line, a comment or a header.
+fn parse_line(line: [u8]) -> Contact? {
+  if line.is_empty() or line.starts_with("#") { return none }
   (before_colon, some(rest)) = line.cut(':') else fail Problem.unknown_tag
   tag = before_colon.utf8_lossy().upper_ascii()
-  header: Line = match tag {
-    "QSO" => return :qso(contact.parse(rest, false))
-    "X-QSO" => return :qso(contact.parse(rest, true))
-    "END-OF-LOG" => :end_mark
-    else => if is_header(tag) { :other } else { fail Problem.unknown_tag }
-  }
-
-  if ends_with_contact(line) { fail Problem.joined }
-  header
+  if tag == "QSO" { return contact.parse(rest, false) }
+  if tag == "X-QSO" { return contact.parse(rest, true) }
+  if not is_header(tag) { fail Problem.unknown_tag }
+  if has_joined_contact(line) { fail Problem.joined }
+  none
 }
 
-fn ends_with_contact(line: [u8]) -> Bool {
-  (start, some(rest)) = line.cut_last(':') else return false
-  _ = contact.parse(rest, false) catch _ { return false }
-  start.last_items(3).equals_no_case_ascii("QSO")
+// It goes by a contact's shape, so that one with a typo is noticed too.
+fn has_joined_contact(header: [u8]) -> Bool {
+  upper = header.upper_ascii()
+  var rest = upper[..]
+  while rest.cut_bytes("QSO:").1 is some(after) {
+    rest = after.trim_start()
+
+    // No later QSO: can have more words after it.
+    if rest.first() is some('0'..='9') { return rest.words().count() >= contact.min_words }
+  }
+
+  false
+}
+
+fn begins_with(line: [u8], tag: Str) -> Bool {
+  line.first_items(tag.size).equals_no_case_ascii(tag)
 }
 
 fn is_header(tag: Str) -> Bool {

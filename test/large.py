@@ -137,3 +137,10 @@ with open("largest/ann.log", "w") as file:
         file.write(f"QSO: 7025 CW 2027-01-09 1200 W1AW 599 CT {signed} 599 MA\n")
 counted = subprocess.run([os.environ["PROGRAM"], "count", "--rules", "suffixes.txt", "largest"], capture_output=True, timeout=60)
 assert b"ann.log 1 1 0 0" in b" ".join(counted.stdout.split()), counted.stderr
+
+# So is a header with millions of tags searched for a joined contact.
+with open("largest/ann.log", "w") as file:
+    for tags in ["QSO:" * 2_000_000, "QSO:1" * 2_000_000, "QSO: " * 2_000_000 + "1 2 3 4 5 6 7 8"]:
+        file.write(f"SOAPBOX: {tags}\n")
+counted = subprocess.run([os.environ["PROGRAM"], "count", "largest"], capture_output=True, timeout=60)
+assert counted.stdout.count(b"joined") == 1 and b"line 3 isn't" in counted.stdout, counted.stderr
