@@ -1174,3 +1174,36 @@ test "a typo in a contact that follows an end mark is held, with a warning" with
     expect score() == 9 and board().contains("a new line can't be read")
   })
 }
+
+test "a region that only a duplicate has doesn't count" with scenarios {
+  board = """
+    Score: 1 (1 contact x 1 region)
+    Bands: 20m 1
+    Regions: MA
+
+    Log      Credited  Duplicates  Struck
+    ann.log         0           1       0
+    bob.log         1           0       0
+    """
+  expect_count(none, file(["1205 20 K1AB NY"]), file(["1200 20 K1AB MA"]), board)
+}
+
+test "nor is it needed again, unless it was published before the earlier contact came"
+    with scenarios {
+  scenarios.run(main, autostart: false, () => {
+    later = each("logs/ann.log", "logs/zed.log")
+    (has_run_before, was_published) = each((false, false), (true, false), (true, true))
+    if has_run_before {
+      write_file(later, if was_published { file(["1205 20 K1AB NY"]) } else { "" })
+      write_file("logs/bob.log", "")
+      _ = start_watching()
+      power_loss()
+    }
+
+    write_file(later, file(["1205 20 K1AB NY"]))
+    write_file("logs/bob.log", file(["1200 20 K1AB MA"]))
+    process = start_watching()
+    expect score() == 1 and needs_in_text() == if was_published { ["region NY"] } else { [] }
+    expect process.stdout().count("NEEDED AGAIN") == if was_published { 1 } else { 0 }
+  })
+}
