@@ -339,8 +339,9 @@ type Step =
   | die_rewriting(operator: Few, written: u8)
   | remove(operator: Few)
   | lose_power
-  | restart(rules: SampleRules?)
+  | restart(rules: SampleRules?, appended_meanwhile: Appends)
 
+type Appends = List<(Few, Sample)> where it.size <= 4
 type Steps = List<Step> where it.size <= 8
 
 // What counts, in the words that are used when it's needed again.
@@ -357,6 +358,10 @@ fn needs_in_text() -> List<Text> {
 fn needs_in_json(published: Board) -> List<Text> {
   stations = published.needed_again.map(need => "{need.call} on {need.band}")
   (stations + published.regions_needed_again.map(region => "region {region}")).sorted()
+}
+
+fn needs_printed(output: Str) -> List<Text> {
+  output.lines().filter_map(line => copy try line.strip_prefix("  NEEDED AGAIN: ")).sorted()
 }
 
 fn start_under(rules: SampleRules?) -> HostProcess {
@@ -392,9 +397,14 @@ test "what's published and printed matches a plain model" (first_rules: SampleRu
           power_loss()
           (process, already_printed) = (start_under(given), 0)
         }
-        :restart(other_rules) => {
+        :restart(other_rules, appended_meanwhile) => {
           process.signal(:kill)
           _ = process.wait_for_exit(1m)
+          for (operator, sample) in appended_meanwhile {
+            logs[operator].push(sample)
+            write_file("logs/{operator}.log", file_of_samples(logs[operator]))
+          }
+
           given = other_rules
           (process, already_printed) = (start_under(given), 0)
         }
@@ -429,13 +439,38 @@ test "what's published and printed matches a plain model" (first_rules: SampleRu
         }
       }
 
-      // What a change of rules loses is only on the board.
-      lost = if step is :restart(_) { Set() } else { counted.difference(counting(logs, rules)) }
-      printed = process.stdout()[already_printed..]
-      expect printed.lines()
-          .filter_map(line => copy try line.strip_prefix("  NEEDED AGAIN: "))
-          .sorted()
-        == lost.keys().sorted()
+      lost = counted.difference(counting(logs, rules)).keys().sorted()
+      printed = needs_printed(process.stdout()[already_printed..])
+      match step {
+        // What a change of rules loses is only on the board.
+        :restart(_, []) => expect printed.is_empty()
+        :restart(_, _) => expect printed.all(need => lost.has(need))
+        else => expect printed == lost
+      }
+    }
+  })
+}
+
+test "what's appended while the watcher is stopped only makes needs of what counted before" (
+  contest: SampleRules,
+  earlier: Appends,
+  meanwhile: Appends,
+) with scenarios {
+  scenarios.run(main, autostart: false, () => {
+    write_file("logs/notes.txt", "")
+    var logs: List<List<Sample>> = [[], [], []]
+    for appends in [earlier, meanwhile] {
+      counted = counting(logs, contest)
+      for (operator, sample) in appends {
+        logs[operator].push(sample)
+        write_file("logs/{operator}.log", file_of_samples(logs[operator]))
+      }
+
+      process = start_under(contest)
+      lost = counted.difference(counting(logs, contest))
+      expect needs_in_text() == lost.keys().sorted()
+      expect Set.of(needs_printed(process.stdout())) == lost
+      power_loss()
     }
   })
 }
