@@ -8,7 +8,7 @@
 2. Exactly one contact gets credit for each station and band that has a contact which is neither struck out nor excluded: the earliest of those, with ties settled the same way every time. A station never has more than one credit on a band, however it signs. An excluded contact never has credit or blocks another's.
 3. When a contact is struck out, or an edit excludes it, its credit passes to the next eligible contact.
 4. A file caught in mid-rewrite never withdraws contacts, even if the watcher restarts meanwhile. The owner has accepted the limits in README.md, "What can't be caught". The contest's rules never affect whether an edit is held.
-5. We're told of every station and region that is needed again and within the rules, and of nothing else. Whatever has counted, under any rules, and doesn't now is needed again.
+5. We're told of every station and region that is needed again and within the rules, and of nothing else. Whatever has counted, under any rules, and doesn't now is needed again. What never counted is never needed again, and nothing counts between changes that are accepted together.
 6. The watcher never changes an operator's log. It never writes through a link in the output folder.
 7. Restarting under the wrong rules, and then the right ones, loses no contact and no need.
 8. A contest that never uses `suffixes` gets the same answers as before there was such a line.
@@ -25,6 +25,7 @@
 - An `END-OF-LOG:` that has had contacts after it confirms nothing. It takes one more.
 - Case doesn't matter in calls or regions, zone 05 is zone 5, and K1AB/P is another station than K1AB unless `suffixes` lists P. A suffix is compared as text, so 07 isn't 7.
 - A changed line is reported as a correction if it keeps its call or its minute, and otherwise as a removal and an addition. One that keeps its call, band and minute is matched first. Here, and in deciding whether to hold an edit, the call is as it was logged, with any suffix.
+- Changes are accepted together if one look at the logs accepts them, and a start's new rules go with its first look. Their outcome counts even if it can't be published yet. Each is still printed as a step, in order of name, so a step's score, new region or passed credit may be undone by the next.
 - A miscopied call that's corrected is needed again, since others may have skipped that station. It stays listed until it's worked on that band.
 - Nothing is published or printed until it's saved. If saving fails, the old board stays, and the watcher tries again at each poll. A kill can lose printed lines, but not their effect on the board.
 - One watcher at a time may use an output folder. It refuses to start if accepted.state can't be decoded, or its needs contradict its logs. That file has no checksum.

@@ -53,6 +53,9 @@ The score is the number of credited contacts times the number of regions among t
 station and band, the earliest contact gets the credit. A tie goes to the log whose name sorts
 first, and then to the earlier line.
 
+Changes that are accepted together, as at a start, make nothing needed again unless it counted before
+them and doesn't after.
+
 ## A contest's own rules
 
 `--rules FILE` is read once, at the start:
@@ -141,15 +144,17 @@ says of a file and the time.
 - Just the listed endings come off a call, as described above. With no `suffixes`, each contact
   counts under its logged call.
 - Whatever has counted, under any rules, either still counts or is kept as needed again, never both.
-  Nothing else is needed. A need is kept in the form that it counted in, such as K1AB/P from before
-  `P` was listed.
+  Nothing else is needed. Of changes that are accepted together, only their outcome counts, and
+  nothing is published or saved between them. A need is kept in the form that it counted in, such as
+  K1AB/P from before `P` was listed.
 - Changing to other rules and straight back gives the same logs, credits and regions, and loses no
   need. But what counted only under those other rules is then needed too, and an old need may show
   another contact's region and log.
 - Every published board has that score. It lists just the needs that the rules don't hide, and just
   the listed regions that are missing. A needed station is listed once for a band, by its short call,
   and never while it has credit there.
-- The report of a change calls a station or a region needed again just if that change lost it.
+- The report of a change calls a station or a region needed again just if that change lost it, it
+  counted before the changes that were accepted with it, and it doesn't after them.
 - The watcher never takes its board for up to date while the score, the regions or the needs on it
   are wrong. That any other change is published and saved, such as credit passing to another log, is
   only tested.
@@ -188,8 +193,8 @@ In these, the old version is the last one that was accepted.
 **Only tested**
 - Reading Cabrillo, the rules file and an earlier version's state, and placing unreadable lines among
   the contacts.
-- When each file is looked at, keeping inotify's record of unclosed writes, the other reasons to hold
-  an edit, and that finished edits get through.
+- When each file is looked at, which changes are accepted together, keeping inotify's record of
+  unclosed writes, the other reasons to hold an edit, and that finished edits get through.
 - Writing the board and the reports as text and JSON, the table of logs, warnings, worked.txt, the
   rest of what's printed, which reason is given for an exclusion, and which lost contact is shown for
   a station that had several calls.

@@ -12,22 +12,30 @@ import ./score { Entry, Logs, Tally }
 
 // Each need is kept in the form that it counted in, even if the rules now put it out of reach or
 // shorten its call, since later rules may not.
+//
+// Changes that are accepted together make a batch. The tallies between them depend on the order of
+// the logs and never count, so the needs are only brought up to date when the batch ends.
 pub type Club {
   pub readonly logs: Logs,
   pub readonly rules: Rules,
   pub readonly tally: Tally,
   pub readonly needed: Map<Slot, Entry>,  // in order of loss, with the last credited contact
   pub readonly needed_regions: Set<Multiplier>,
+  pub readonly before_batch: Tally? = none,  // none between batches
 }
   // The tally is never out of date.
   claim score.is_count_of(@tally, @logs, @rules)
 
   // Nobody is sent after a station or a region that still counts.
-  claim every slot, _ in @needed { not @tally.credits.has(slot) }
-  claim every region in @needed_regions { not @tally.regions.has(region) }
+  claim every slot, _ in @needed { not @counted().credits.has(slot) }
+  claim every region in @needed_regions { not @counted().regions.has(region) }
 
   // The board names a need by its contact.
   claim every slot, lost in @needed { lost.contact.slot == slot }
+  claim every slot, credit in @counted().credits { credit.contact.slot == slot }
+
+// The last tally that has counted.
+pub spec fn Club.counted(self) -> Tally { @before_batch else @tally }
 
 pub type Outcome = unchanged | accepted(Report) | held(Hold)
 
@@ -48,6 +56,7 @@ pub data Saved {
 pub Saved is Bytes { is_saved = true }
 
 pub fn Club.to_saved(self) -> Saved {
+  proved require @before_batch is none
   claim @matches(result)
 
   Saved { logs: @logs, needed: @needed, needed_regions: @needed_regions, rules: @rules }
@@ -68,13 +77,15 @@ pub fn Club.restore(take saved: Saved) -> Club? {
 }
 
 pub spec fn Club.matches(self, saved: Saved) -> Bool {
-  @logs == saved.logs
+  @before_batch is none
+    and @logs == saved.logs
     and @rules == saved.rules
     and @needed == saved.needed
     and @needed_regions == saved.needed_regions
 }
 
 pub proof fn saved_reads_back(club: Club) {
+  require club.before_batch is none
   claim if bytes.encode(club.to_saved()) returns file
       and bytes.try_decode<Saved>(file) returns read_back {
     read_back is some(saved) and club.matches(saved)
@@ -107,25 +118,45 @@ pub proof fn restart_changes_nothing(club: Club, saved: Saved) {
   prove every region in saved.needed_regions { not club.tally.regions.has(region) }
 }
 
-// Counts the same logs afresh under other rules.
+// Counts the same logs afresh under other rules, as part of a batch.
 pub fn Club.change_rules(edit self, rules: Rules) {
   claim @rules == rules and identical(@logs, old @logs)
-  claim @remembers(old self)
+  claim @has_same_past(old self)
 
   @rules = rules
   before = replace(edit @tally, score.count(@logs, @rules))
+  if @before_batch is none { @before_batch = before }
+}
+
+// Makes the tally count, and leaves the batch's reports with only the needs that it has really
+// made.
+pub fn Club.end_batch(edit self, edit reports: List<Report>) {
+  claim @before_batch is none and @remembers(old self)
+  claim identical(@logs, old @logs) and identical(@rules, old @rules)
+  claim identical(@tally, old @tally)
+  claim if old @before_batch is none { identical(self, old self) }
+  claim reports.size == (old reports).size
+  claim if old @before_batch is some(before) {
+    every at, report in reports { report.is_narrowed((old reports)[at], before, @tally) }
+  }
+
+  before = @before_batch.take() else return
   update_needs(edit @needed, edit @needed_regions, before, @tally)
+  for edit report in reports { report.keep_needs_between(before, @tally) }
 }
 
 // A proof can only call what edits nothing.
 fn Club.under(take self, rules: Rules) -> Club {
   var club = self
+  var reports = List<Report>()
   club.change_rules(rules)
+  club.end_batch(edit reports)
   club
 }
 
 // Going back from the wrong rules gives the same logs, credits and regions, and every old need.
 pub proof fn wrong_rules_lose_nothing(club: Club, wrong: Rules) {
+  require club.before_batch is none
   claim if club.under(wrong).under(club.rules) returns back {
     back.logs == club.logs
       and back.tally == club.tally
@@ -205,7 +236,7 @@ pub fn Club.forget(edit self, name: Text) -> Bool {
   // No contact is lost, and so no credit or need changes.
   claim every each_name, log in old @logs { log.contacts.is_empty() or @logs.get(each_name) == log }
   claim identical(@tally, old @tally) and identical(@rules, old @rules)
-  claim identical(@needed, old @needed) and identical(@needed_regions, old @needed_regions)
+  claim @has_same_past(old self)
 
   if not @logs.has(name) { return false }
   _ = @logs.swap_remove(name)
@@ -247,7 +278,7 @@ pub fn Club.offer(edit self, name: Text, found: Logbook, writer: Writer) -> Outc
     == ((old @logs).get(name) is some(was) and rewrites.judge(was, found, writer) is :hold(_))
   claim identical(@rules, old @rules)
 
-  claim @remembers(old self)
+  claim @has_same_past(old self)
   claim if result is :accepted(report) { report.announces(old @tally, @tally) }
 
   if @logs.get(name) is some(accepted) {
@@ -258,8 +289,9 @@ pub fn Club.offer(edit self, name: Text, found: Logbook, writer: Writer) -> Outc
   previous = copy @logs.get(name)
   @logs[name] = found
   before = replace(edit @tally, score.count(@logs, @rules))
-  update_needs(edit @needed, edit @needed_regions, before, @tally)
-  :accepted(Report.new(name, previous, found, @rules, before, @tally))
+  report = Report.new(name, previous, found, @rules, before, @tally)
+  if @before_batch is none { @before_batch = before }
+  :accepted(report)
 }
 
 fn update_needs(
@@ -291,6 +323,13 @@ fn update_needs(
   regions = regions.union(before.regions).difference(after.regions)
 }
 
+// Nothing more has counted, and the needs are as they were.
+pub spec fn Club.has_same_past(self, earlier: Club) -> Bool {
+  identical(@counted(), earlier.counted())
+    and identical(@needed, earlier.needed)
+    and identical(@needed_regions, earlier.needed_regions)
+}
+
 // Whatever has ever counted still counts, or is kept as needed again. Nothing else is kept.
 spec fn Club.remembers(self, earlier: Club) -> Bool {
   (every slot: Slot {
@@ -301,15 +340,18 @@ spec fn Club.remembers(self, earlier: Club) -> Bool {
     }
 }
 
-spec fn Club.has_known(self, slot: Slot) -> Bool { @tally.credits.has(slot) or @needed.has(slot) }
+spec fn Club.has_known(self, slot: Slot) -> Bool {
+  @counted().credits.has(slot) or @needed.has(slot)
+}
 
 spec fn Club.has_known_region(self, region: Multiplier) -> Bool {
-  @tally.regions.has(region) or @needed_regions.has(region)
+  @counted().regions.has(region) or @needed_regions.has(region)
 }
 
 // Striking out or excluding a contact costs the club nothing that another contact could be credited
 // for.
 pub proof fn nothing_worked_is_needed(club: Club) {
+  require club.before_batch is none
   claim every _, log in club.logs {
     every contact in log.contacts {
       contact.is_struck

@@ -5,7 +5,18 @@ import ./samples { Few, Sample, SampleRules, file_of_samples, log_of, model_coun
 
 const end = "END-OF-LOG:"
 
-fn Club.give(edit self, name: Str, lines: [Str]) -> Outcome { @offer(name, log_of(lines), :done) }
+fn Club.finish(edit self) {
+  var reports = List<Report>()
+  @end_batch(edit reports)
+}
+
+fn Club.give_log(edit self, name: Str, log: Logbook) -> Outcome {
+  outcome = @offer(name, log, :done)
+  @finish()
+  outcome
+}
+
+fn Club.give(edit self, name: Str, lines: [Str]) -> Outcome { @give_log(name, log_of(lines)) }
 fn Club.needs(self) -> List<Text> { @needed.map((slot, _) => slot.describe()).sorted() }
 
 test "credit passes down the line, and then the station is needed again until it's worked" {
@@ -40,7 +51,7 @@ test "after any finished rewrites, the score and the needs match a plain model" 
   var ever_worked = Set<Text>()
   for (operator, samples) in steps {
     logs[operator] = samples
-    _ = club.offer("op{operator}", logbook.parse(file_of_samples(samples) + end), :done)
+    _ = club.give_log("op{operator}", logbook.parse(file_of_samples(samples) + end))
 
     worked = Set.of(
       logs
@@ -74,6 +85,7 @@ fn Club.restart(edit self, rules: Str) {
   saved = bytes.try_decode<Saved>(bytes.encode(@to_saved())) else panic("it reads back")
   self = Club.restore(saved) else panic("it can be restored")
   @change_rules(rules_file.parse(rules))
+  @finish()
 }
 
 fn Club.shown_needs(self) -> List<Text> {
@@ -168,7 +180,7 @@ test "through any edits and changes of rules, the needs shown match a plain mode
     match step {
       :rewrite(operator, samples) => {
         logs[operator] = samples
-        _ = club.offer("op{operator}", logbook.parse(file_of_samples(samples) + end), :done)
+        _ = club.give_log("op{operator}", logbook.parse(file_of_samples(samples) + end))
       }
       :restart(other) => {
         contest = other
@@ -185,4 +197,39 @@ test "through any edits and changes of rules, the needs shown match a plain mode
     expect club.shown_needs().sorted()
       == needed.map(need => copy need.trim_prefix("region ")).sorted()
   }
+}
+
+type Rewrites = [List<Sample>; 3]
+
+test "logs that are rewritten together make needs of just what counted before and doesn't now" (
+  batches: List<Rewrites>,
+) {
+  var club = Club.new(Map()), counted = Set<Text>(), ever_counted = Set<Text>()
+  for logs in batches {
+    var reports = List<Report>()
+    for operator, samples in logs {
+      found = logbook.parse(file_of_samples(samples) + end)
+      if club.offer("op{operator}", found, :done) is :accepted(report) { reports.push(report) }
+    }
+
+    club.end_batch(edit reports)
+    (worked, regions) = model_count(logs)
+    counting = Set.of(worked + regions)
+    printed = reports.map(report => report.to_text().replace("region ", "")).join("")
+    announced = printed.lines().filter_map(line => copy try line.strip_prefix("  NEEDED AGAIN: "))
+    expect Set.of(announced) == counted.difference(counting)
+    expect Set.of(club.shown_needs()) == ever_counted.difference(counting)
+    ever_counted.add_all(counting)
+    counted = counting
+  }
+}
+
+test "a need shows the contact that counted, and not one that the credit passed through" {
+  var club = Club.new(Map())
+  _ = club.give("ann", ["1200 20 K1A MA"])
+  _ = club.give("bob", ["1201 20 K1A ME"])
+  for name in ["ann", "bob"] { _ = club.offer(name, log_of([end]), :done) }
+  club.finish()
+  expect club.needed.values().map(lost => lost.log) == ["ann"]
+  expect club.shown_needs() == ["K1A on 20m", "MA"]
 }

@@ -124,6 +124,14 @@ spec fn Follower.is_settling(self, name: Text, sight: Sight, now: MonotonicTime)
   now < @first_seen(name, sight, now) + @settle
 }
 
+// Call this once the logs that are being looked at have all been seen, with the reports on them.
+pub fn Follower.end_batch(edit self, edit reports: List<Report>) {
+  claim @club.before_batch is none
+  claim if old @club.before_batch is none { identical(@club, old @club) }
+
+  @club.end_batch(edit reports)
+}
+
 // Every name that's worth a look even if the folder doesn't list it.
 pub fn Follower.names(self) -> List<Text> { @club.logs.keys() + @files.keys() }
 

@@ -62,6 +62,34 @@ pub spec fn Report.announces(self, before: Tally, after: Tally) -> Bool {
     }
 }
 
+// Another change that was accepted with this one may have brought what it lost, or brought it back.
+// These tallies are from before and after them all.
+pub fn Report.keep_needs_between(edit self, before: Tally, after: Tally) {
+  claim @is_narrowed(old self, before, after)
+
+  @effects.retain(effect => match effect {
+    :needed_again(slot) => before.credits.has(slot) and not after.credits.has(slot)
+    :region_needed_again(region) => before.regions.has(region) and not after.regions.has(region)
+    :duplicate(_) | :credit_passed(_, _) | :new_region(_) => true
+  })
+}
+
+// It has just those of the other report's needs that counted before and don't after.
+pub spec fn Report.is_narrowed(self, was: Report, before: Tally, after: Tally) -> Bool {
+  (every slot: Slot {
+    @effects.has(:needed_again(slot))
+      == (was.effects.has(:needed_again(slot))
+        and before.credits.has(slot)
+        and not after.credits.has(slot))
+  })
+    and every region: Multiplier {
+      @effects.has(:region_needed_again(region))
+        == (was.effects.has(:region_needed_again(region))
+          and before.regions.has(region)
+          and not after.regions.has(region))
+    }
+}
+
 fn duplicates(
   log: Str,
   earlier: [Contact],

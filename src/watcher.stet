@@ -8,6 +8,7 @@ import ./follower { Follower, SettlingTime }
 import ./log_folder { LogFolder }
 import ./out_folder { OutFolder }
 import ./printer { Print }
+import ./report { Report }
 import ./rules { Rules }
 
 pub data Timing { settle: SettlingTime, poll: Duration }
@@ -25,6 +26,7 @@ unique type Watcher {
 }
   // No change to the club can go unpublished without our knowing.
   claim @is_stale or @published is some(shown) and shown.shows(@follower.club)
+  claim @is_stale or @follower.club.before_batch is none
 
 // Only returns if it can't start, or is canceled.
 pub fn watch(logs: Path, out: Path, rules: Rules, timing: Timing) {
@@ -71,9 +73,15 @@ fn Watcher.follow_events(edit self, until: MonotonicTime, print: Print) {
 fn Watcher.round(edit self, changed: Changed, print: Print) {
   var complaint: Text? = none
   @events.keep_watching() catch e { complaint = "can't use inotify, so only polling: {e}" }
-  @look(changed) catch e {
+  var reports = @look(changed) catch e {
     complaint = "can't read the logs: {e}"
     @lose_folder()
+    []
+  }
+
+  @follower.end_batch(edit reports)
+  for report in reports {
+    if report.is_news() { @news.add(report.to_text()) }
   }
 
   @publish() catch e { complaint = "can't publish: {e}" }
@@ -84,17 +92,19 @@ fn Watcher.round(edit self, changed: Changed, print: Print) {
 }
 
 // The folder is opened anew each time, in case it has been replaced.
-fn Watcher.look(edit self, changed: Changed) {
+fn Watcher.look(edit self, changed: Changed) -> List<Report> {
   folder = LogFolder.open(@logs)
   names = match changed {
     :these(some_names) => copy some_names
     :all => folder.names() + @follower.names()
   }
 
-  for name in Set.of(names).keys().sorted() { @look_at(folder, name) }
+  var reports = List<Report>()
+  for name in Set.of(names).keys().sorted() { reports.push(@look_at(folder, name) else continue) }
+  reports
 }
 
-fn Watcher.look_at(edit self, folder: LogFolder, name: Text) {
+fn Watcher.look_at(edit self, folder: LogFolder, name: Text) -> Report? {
   // A writer could close the file just after it's read, so the question has to come first.
   claim before LogFolder.has_writer(_, _) { LogFolder.read never called }
 
@@ -122,15 +132,15 @@ fn Watcher.look_at(edit self, folder: LogFolder, name: Text) {
   sight = follower.Sight.contents(folder.read(name)) catch e {
     if e.reason is :missing and not @follower.club.has_contacts_in(name) {
       if @follower.forget(name) { @is_stale = true }
-      return
+      return none
     }
 
     follower.Sight.unreadable(kept("it can't be read ({e.reason})"))
   }
 
-  report = @follower.see(name, sight, may_be_open, Clock.monotonic()) else return
-  @is_stale = true
-  if report.is_news() { @news.add(report.to_text()) }
+  report = @follower.see(name, sight, may_be_open, Clock.monotonic())
+  if report is not none { @is_stale = true }
+  report
 }
 
 fn Watcher.lose_folder(edit self) {
@@ -143,6 +153,8 @@ fn Watcher.lose_folder(edit self) {
 fn kept(problem: Str) -> Text { "{problem}, so any contacts that were accepted still stand" }
 
 fn Watcher.publish(edit self) {
+  proved require @follower.club.before_batch is none
+
   // It's only up to date once the files have been written.
   claim if succeeds { not @is_stale }
   claim if old @is_stale and not @is_stale { OutFolder.publish returned _ }
