@@ -103,7 +103,7 @@ pub fn Follower.see(
 
   var held = file.held.take() else Held { since: now }
   held.next_look = match writer {
-    :active => settles_at
+    :active => max(settles_at, held.next_look else settles_at)  // end_batch may have put it off
     :has_open => now + @settle
     :done => none
   }
@@ -124,12 +124,20 @@ spec fn Follower.is_settling(self, name: Text, sight: Sight, now: MonotonicTime)
   now < @first_seen(name, sight, now) + @settle
 }
 
-// Call this once the logs that are being looked at have all been seen, with the reports on them.
-pub fn Follower.end_batch(edit self, edit reports: List<Report>) {
+// Call this after each look at the logs, with its reports and the time that it began.
+pub fn Follower.end_batch(edit self, edit reports: List<Report>, began: MonotonicTime) {
   claim @club.before_batch is none
   claim if old @club.before_batch is none { identical(@club, old @club) }
 
   @club.end_batch(edit reports)
+
+  // Edits that were found together are looked at again together, so that they make one batch too.
+  last_change = @files.map((_, file) => file.unchanged_since).max() else return
+  for _, edit file in @files {
+    if file.unchanged_since >= began and edit file.held is some(held) {
+      held.next_look = last_change + @settle
+    }
+  }
 }
 
 // Every name that's worth a look even if the folder doesn't list it.

@@ -35,6 +35,26 @@ test "an edit is accepted once it has stayed the same for the settling time, wit
   expect follower.points() == 2 and follower.next_look() is none and not follower.is_holding("ann")
 }
 
+test "edits that one look finds are due together, however long it takes to read them" {
+  var follower = following([a, b, c]), reports = List<Report>()
+  _ = follower.see("bob", :contents(file([a, b]).into_bytes()), false, Clock.monotonic())
+  follower.end_batch(edit reports, Clock.monotonic())
+
+  began = Clock.monotonic()
+  follower.after(10ms, [b, c])
+  _ = tasks.sleep(10ms)
+  _ = follower.see("bob", :contents(file([b]).into_bytes()), false, Clock.monotonic())
+  follower.end_batch(edit reports, began)
+  if each(false, true) { follower.after(100ms, [b, c]) }  // A poll comes while they settle.
+  expect follower.next_look() == began + 1020ms
+  expect follower.due(began + 1019ms).is_empty() and follower.due(began + 1020ms) == ["ann", "bob"]
+
+  // A later edit doesn't keep an earlier one waiting.
+  follower.after(500ms, [a, c])
+  follower.end_batch(edit reports, Clock.monotonic())
+  expect follower.due(began + 1020ms) == ["bob"]
+}
+
 test "each change starts the wait again, and a long one is reported" {
   var follower = following([a, b, c])
   for lines in [[b, c], [a, c], [b, c]] { follower.after(600ms, lines) }

@@ -73,13 +73,14 @@ fn Watcher.follow_events(edit self, until: MonotonicTime, print: Print) {
 fn Watcher.round(edit self, changed: Changed, print: Print) {
   var complaint: Text? = none
   @events.keep_watching() catch e { complaint = "can't use inotify, so only polling: {e}" }
+  began = Clock.monotonic()
   var reports = @look(changed) catch e {
     complaint = "can't read the logs: {e}"
     @lose_folder()
     []
   }
 
-  @follower.end_batch(edit reports)
+  @follower.end_batch(edit reports, began)
   for report in reports {
     if report.is_news() { @news.add(report.to_text()) }
   }
