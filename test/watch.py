@@ -5,6 +5,7 @@ import os
 import pty
 import select
 import shutil
+import signal
 import subprocess
 import termios
 import threading
@@ -47,8 +48,8 @@ def wait_for_hold(words, count):
     assert board()["contacts"] == count, board()
 
 
-def start(poll="1h", terminal=None):
-    command = [os.environ["PROGRAM"], "watch", "logs", "out", f"--settle={SETTLE}s", f"--poll={poll}"]
+def start(poll="1h", terminal=None, through=()):
+    command = [*through, os.environ["PROGRAM"], "watch", "logs", "out", f"--settle={SETTLE}s", f"--poll={poll}"]
     with open("printed", "a") as printed:
         return subprocess.Popen(command, stdout=terminal or printed, stderr=terminal)
 
@@ -181,5 +182,34 @@ try:
     while b"clubscore: can't read the logs" not in shown or b"out/score.txt" not in shown:
         assert select.select([screen], [], [], 20)[0], shown
         shown += os.read(screen, 4096)
+
+    # Linux won't say who has another user's log open, unless it's asked by root with this capability.
+    no_lease = ["setpriv", "--bounding-set=-lease"]
+    if os.geteuid() != 0 or subprocess.run(" ".join(no_lease) + " true", shell=True).returncode != 0:
+        print("another user's log wasn't tried, since that takes root and setpriv")
+    else:
+        stop(watcher)
+        write("cy.log", qso(0, "W0A") + qso(1, "W1A") + qso(2, "W2A"))
+        os.chown("logs/cy.log", 1001, -1)
+        watcher = start(through=no_lease)
+        wait_for_contacts(131)
+
+        # A finished edit is touched or cut by name, which looks just like a stalled writer's write.
+        # The watcher is paused, so that the edit can't settle in between.
+        struck = qso(0, "W0A", tag="X-QSO")
+        for count, text, by_name in [
+            (131, struck + qso(1, "W1A") + qso(2, "W2A"), "touch -c -m logs/cy.log"),
+            (130, struck + qso(2, "W2A"), None),
+        ]:
+            watcher.send_signal(signal.SIGSTOP)
+            write("cy.log", text, "r+")
+            if by_name:
+                subprocess.run(by_name.split(), check=True)
+            else:
+                os.truncate("logs/cy.log", len(text))
+            watcher.send_signal(signal.SIGCONT)
+            wait_for_hold("may still have it open for writing. If none does", count)
+            subprocess.run(": >> logs/cy.log", shell=True, check=True)
+            wait_for_contacts(count - 1)
 finally:
     stop(watcher)
