@@ -287,6 +287,44 @@ test "another user's log is held while it's open, though the system won't say so
   })
 }
 
+type FileUse = open | correct | close
+type FileUses = List<FileUse> where it.size <= 8
+
+test "a log is only said to be open if that's known, and otherwise the warning says what to do" (
+  steps: FileUses,
+  is_another_users: Bool,
+) with scenarios {
+  with_logs(() => {
+    if is_another_users {
+      main_host().run_function(() => file_details.chown("logs/ann.log", 1001, none))
+      main_host().edit_disk(disk => disk.user = 1002)
+    }
+
+    _ = start_watching()
+    var writers = List<io.File>(), is_held = false, region = "MA"
+    for n, use in [FileUse.open, FileUse.open] + steps {
+      match use {
+        :open => writers.push(main_host().run_function(() => io.open_to_write("logs/ann.log")))
+        :correct => if writers.last() is some(log) {
+          (is_held, region) = (true, "R{n}")
+          main_host().run_function(() => log.write_at(0, file(["1200 20 K1A {region}"])))
+        }
+        :close => if not writers.is_empty() {
+          main_host().run_function(() => if writers.pop() is some(log) { log.close() })
+          if is_another_users or writers.is_empty() { is_held = false }
+        }
+      }
+
+      wait(3s)
+      worked = read_file("out/worked.txt") else ""
+      expect worked.contains("K1A   20m   {region}") == not is_held
+      expect board().contains("a program still has it open") == (is_held and not is_another_users)
+      expect board().contains("may still have it open for writing. If none does")
+        == (is_held and is_another_users)
+    }
+  })
+}
+
 // This pins a limit that README.md gives.
 test "another user's open log passes for closed after a restart, or if another writer closes it"
     with scenarios {
