@@ -112,6 +112,13 @@ unreadable line takes 3, with a later contact, until that line is mended or dele
 held, missing or unreadable gets a warning on the board, which says why. But a missing one that had
 no contacts, not even struck ones, just leaves the board.
 
+**A finished edit to another user's log can stay held.** Linux won't say whether such a log is open,
+so the watcher goes by whether its last write was followed by a close. Setting a closed file's time
+(`touch -c -m`) or cutting it to length by name looks just like a stalled writer's write. The board
+then says that the log may still be open. If you know that it isn't, release it by opening it for
+writing and closing it, as a plain `touch ann.log` does, or by restarting the watcher. To avoid this,
+run the watcher as the log's owner.
+
 ### What can't be caught
 
 An unfinished file that has exactly the bytes of a finished edit is accepted, and the contacts that
@@ -169,7 +176,8 @@ In these, the old version is the last one that was accepted.
 - A file changes or withdraws no contact if it can't be read, ends inside a line, or hasn't yet
   stayed the same for the settling time.
 - Nor does a file with fewer contacts that may be open for writing. It only passes for closed if
-  Linux said so before it was read, or if Linux couldn't say and no unclosed write is on record.
+  Linux said so before it was read, or if Linux couldn't say and no unclosed write is on record. It's
+  only held as certainly open if Linux said that it was.
 - Nor does a file with fewer contacts and no `END-OF-LOG:` at its end, if any of these is so: the old
   version ended with that mark, the file is just the start of the old version, or none of its contacts
   has the call or the minute of the old last one.

@@ -26,7 +26,8 @@ pub fn Events.keep_watching(edit self) {
 
 fn is_skipped(_path: [u8], is_folder: Bool) -> Bool { is_folder }
 
-// This stands in for the system's own answer, which it doesn't give for another user's file.
+// This stands in for the system's own answer, which it doesn't give for another user's file. It's
+// only a sign, since setting a closed file's time or size by name is reported as a write too.
 pub fn Events.saw_unclosed_write(self, name: Str) -> Bool { @being_written.has(name) }
 
 // Waits for a change, but no longer than `timeout`.

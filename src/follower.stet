@@ -9,6 +9,9 @@ import ./rewrites { Writer, only_adds }
 // What one look at a file found.
 pub type Sight = contents(List<u8>) | unreadable(reason: Text)
 
+// Whether any program has a file open for writing.
+pub type Openness = open | maybe_open | closed
+
 pub type SettlingTime = Duration where it > 0s, "has to be more than 0s"
 
 pub type Follower { pub readonly club: Club, settle: SettlingTime, files: Map<Text, File> = Map() }
@@ -30,13 +33,13 @@ pub fn Follower.new(take club: Club, settle: SettlingTime) -> Follower { Followe
 
 pub fn Follower.is_holding(self, name: Str) -> Bool { @files.get(name)?.held is not none }
 
-// `may_be_open` has to be found out before the file is read. Otherwise a writer could finish and
+// `openness` has to be found out before the file is read. Otherwise a writer could finish and
 // close it in between, and half a file would pass for a closed one.
 pub fn Follower.see(
   edit self,
   name: Text,
   take sight: Sight,
-  may_be_open: Bool,
+  openness: Openness,
   now: MonotonicTime,
 ) -> Report? {
   // A file that's missing or can't be read changes nothing.
@@ -58,14 +61,15 @@ pub fn Follower.see(
       and old sight is :contents(bytes)
       and found == logbook.parse(bytes)
       and (writer is :active) == (old self).is_settling(name, old sight, now)
-      and (writer is :has_open) == (writer is not :active and may_be_open)
+      and (writer is :has_open) == (writer is not :active and openness is :open)
+      and (writer is :done) == (writer is not :active and openness is :closed)
   }
 
   // So a file that has just changed withdraws nothing, and nor does a shorter one that may be open.
   claim if (old @club).logs.get(name) is some(was) {
     @club.logs.get(name) is some(is_now)
       and (if (old self).is_settling(name, old sight, now) { only_adds(was, is_now) })
-      and (if may_be_open { is_now.contacts.size >= was.contacts.size })
+      and (if openness is not :closed { is_now.contacts.size >= was.contacts.size })
   }
 
   // A new log or an append is accepted at once.
@@ -85,7 +89,13 @@ pub fn Follower.see(
 
   edit file = @files[name]
   settles_at = file.unchanged_since + @settle
-  writer: Writer = if now < settles_at { :active } else if may_be_open { :has_open } else { :done }
+  writer: Writer = match openness {
+    _ if now < settles_at => :active
+    :open => :has_open
+    :maybe_open => :may_have_open
+    :closed => :done
+  }
+
   problem = match file.sight {
     :unreadable(reason) => copy reason
     :contents(bytes) => match @club.offer(name, logbook.parse(bytes), writer) {
@@ -104,7 +114,7 @@ pub fn Follower.see(
   var held = file.held.take() else Held { since: now }
   held.next_look = match writer {
     :active => max(settles_at, held.next_look else settles_at)  // end_batch may have put it off
-    :has_open => now + @settle
+    :has_open | :may_have_open => now + @settle
     :done => none
   }
 

@@ -11,13 +11,13 @@ fn following(lines: [Str]) -> Follower {
   follower
 }
 
-fn Follower.see_after(edit self, time: Duration, sight: Sight, is_open: Bool = false) {
+fn Follower.see_after(edit self, time: Duration, sight: Sight, openness: Openness = :closed) {
   _ = tasks.sleep(time)
-  _ = @see("ann", sight, is_open, Clock.monotonic())
+  _ = @see("ann", sight, openness, Clock.monotonic())
 }
 
-fn Follower.after(edit self, time: Duration, lines: [Str], is_open: Bool = false) {
-  @see_after(time, :contents(file(lines).into_bytes()), is_open)
+fn Follower.after(edit self, time: Duration, lines: [Str], openness: Openness = :closed) {
+  @see_after(time, :contents(file(lines).into_bytes()), openness)
 }
 
 fn Follower.points(self) -> Int { @club.tally.score() }
@@ -37,13 +37,13 @@ test "an edit is accepted once it has stayed the same for the settling time, wit
 
 test "edits that one look finds are due together, however long it takes to read them" {
   var follower = following([a, b, c]), reports = List<Report>()
-  _ = follower.see("bob", :contents(file([a, b]).into_bytes()), false, Clock.monotonic())
+  _ = follower.see("bob", :contents(file([a, b]).into_bytes()), :closed, Clock.monotonic())
   follower.end_batch(edit reports, Clock.monotonic())
 
   began = Clock.monotonic()
   follower.after(10ms, [b, c])
   _ = tasks.sleep(10ms)
-  _ = follower.see("bob", :contents(file([b]).into_bytes()), false, Clock.monotonic())
+  _ = follower.see("bob", :contents(file([b]).into_bytes()), :closed, Clock.monotonic())
   follower.end_batch(edit reports, began)
   if each(false, true) { follower.after(100ms, [b, c]) }  // A poll comes while they settle.
   expect follower.next_look() == began + 1020ms
@@ -63,7 +63,7 @@ test "each change starts the wait again, and a long one is reported" {
 
 test "a file that's open is looked at until it's closed" {
   var follower = following([a, b, c])
-  for _ in 0..3 { follower.after(1h, [b, c], is_open: true) }
+  for _ in 0..3 { follower.after(1h, [b, c], :open) }
   expect follower.points() == 3 and follower.warned().ends_with("open for writing")
   expect follower.next_look() == Clock.monotonic() + 1s
   follower.after(1s, [b, c])

@@ -28,8 +28,7 @@ pub fn LogFolder.read(self, name: Str) -> List<u8> { @folder.read(name, max_log_
 // Linux answers this by whether it grants a lease. It can't for another user's file or on a network
 // disk, and then the result is none.
 pub fn LogFolder.has_writer(self, name: Str) -> Bool? {
-  // A failure mustn't let a rewrite through.
-  claim result == true or io.Folder.is_open_for_writing(_, name) returned result
+  claim if succeeds { io.Folder.is_open_for_writing(_, name) returned result }
 
-  @folder.is_open_for_writing(name) catch _ { true }
+  @folder.is_open_for_writing(name)
 }

@@ -10,8 +10,9 @@ import ./progress { is_cut_rewrite }
 
 // What's known about a file's writer.
 pub type Writer =
-  | active    // the file has changed within the settling time
-  | has_open  // it hasn't, but a program has it open for writing
+  | active         // the file has changed within the settling time
+  | has_open       // it hasn't, but a program has it open for writing
+  | may_have_open  // or one may have, and the system can't say
   | done
 
 // Why a version isn't accepted.
@@ -19,6 +20,7 @@ pub table Hold | message: Str {
   unsettled    | "it's still changing"
   partial_line | "its last line is unfinished"
   still_open   | "a program still has it open for writing"
+  maybe_open   | "a program may still have it open for writing. If none does, open it for writing and close it, as a plain touch does, or restart the watcher"
   damaged      | "a contact is gone or changed, and a new line can't be read. Mend or delete it"
   cut_short    | "it may have been cut short. If it's complete, add the line END-OF-LOG:"
   old_end_mark | "contacts used to follow its END-OF-LOG: line. If it's complete, add another"
@@ -35,6 +37,7 @@ pub fn judge(accepted: Logbook, found: Logbook, writer: Writer) -> Verdict {
   }
 
   claim if is_logged_after_cut(accepted, found) { result is not :rewrite }
+  claim if result is :hold(:still_open) { writer is :has_open }
 
   // A finished rewrite that's marked as such is never refused.
   claim if writer is :done and not found.has_partial_line and not gains_bad_line(accepted, found) {
@@ -61,6 +64,7 @@ pub fn judge(accepted: Logbook, found: Logbook, writer: Writer) -> Verdict {
 
   // Even an end mark may be left over from the old version, if that's being overwritten in place.
   if writer is :has_open { return :hold(:still_open) }
+  if writer is :may_have_open { return :hold(:maybe_open) }
 
   // What looks like a correction may be another contact, beside the line that was broken.
   if comparison.fates.any(fate => fate is not :kept(_)) and has_new_bad_line(accepted, found) {
@@ -82,9 +86,15 @@ pub fn judge(accepted: Logbook, found: Logbook, writer: Writer) -> Verdict {
 
 // Wherever a program that keeps its log open and in time order stalls, and whatever it has inserted
 // or changed, what it has written has a line for each station and band that it's going to keep.
-pub proof fn stalling_withdraws_nothing(accepted: Logbook, found: Logbook, to_come: [Contact]) {
+pub proof fn stalling_withdraws_nothing(
+  accepted: Logbook,
+  found: Logbook,
+  writer: Writer,
+  to_come: [Contact],
+) {
+  require writer is :has_open | :may_have_open
   require is_in_time_order(accepted.contacts), is_in_time_order(found.contacts + to_come)
-  claim if judge(accepted, found, :has_open) returns verdict {
+  claim if judge(accepted, found, writer) returns verdict {
     verdict is :hold(_) or every kept in to_come {
       if accepted.contacts.has(kept) {
         any written in found.contacts { written.slot == kept.slot }
@@ -111,7 +121,7 @@ pub spec fn looks_unfinished(accepted: Logbook, found: Logbook, writer: Writer) 
   is_shorter = found.contacts.size < accepted.contacts.size
   writer is :active
     or found.has_partial_line
-    or is_shorter and (writer is :has_open or lacks_ending(accepted, found))
+    or is_shorter and (writer is not :done or lacks_ending(accepted, found))
 }
 
 // It has no end mark, and it had one before, or is just the start of what it was, or has nothing

@@ -15,6 +15,7 @@ test "an append is accepted at once, and a rewrite when its writer is done" {
   expect verdict([a], [a, b], each(Writer.all)) == :append
   expect verdict([a, b, c], [a, c], :active) == :hold(:unsettled)
   expect verdict([a, b, c], [a, c, end], :has_open) == :hold(:still_open)
+  expect verdict([a, b, c], [a, c, end], :may_have_open) == :hold(:maybe_open)
   expect verdict([a, b, c], [a, c]) == :rewrite
 }
 
@@ -40,7 +41,7 @@ test "deleting the last contact takes an end mark, or a newer contact" {
 
 test "a program that keeps its log open is believed once it logs another contact" {
   expect verdict([a, b, c], [a, c], :has_open) == :hold(:still_open)
-  expect verdict([a, b, c], [a, c, d], :has_open) == :rewrite
+  expect verdict([a, b, c], [a, c, d], each(:has_open, :may_have_open)) == :rewrite
 }
 
 test "a program that keeps its log open can set back the time of its last contact" {

@@ -4,7 +4,7 @@ import tasks
 import ./board { Board, Warning }
 import ./club { Club }
 import ./events { Changed, Events }
-import ./follower { Follower, SettlingTime }
+import ./follower { Follower, Openness, SettlingTime }
 import ./log_folder { LogFolder }
 import ./out_folder { OutFolder }
 import ./printer { Print }
@@ -110,12 +110,17 @@ fn Watcher.look_at(edit self, folder: LogFolder, name: Text) -> Report? {
   claim before LogFolder.has_writer(_, _) { LogFolder.read never called }
 
   // A file only passes for closed if the system says so, or can't say and no write is unclosed.
-  claim before Follower.see(_, seen, _, may_be_open, _) {
+  claim before Follower.see(_, seen, _, told, _) {
     seen == name
-      and (may_be_open
+      and (told is not :closed
         or LogFolder.has_writer(_, name) returned some(false)
         or LogFolder.has_writer(_, name) returned none
           and Events.saw_unclosed_write(_, name) returned false)
+  }
+
+  // And it's only said to be open if the system says so.
+  claim before Follower.see(_, _, _, told, _) {
+    if told is :open { LogFolder.has_writer(_, name) returned some(true) }
   }
 
   // What's passed on is what was read, with a time from after that.
@@ -128,8 +133,12 @@ fn Watcher.look_at(edit self, folder: LogFolder, name: Text) -> Report? {
   claim before LogFolder.read(_, _) { Clock.monotonic never called }
 
   // Asking can hold up the log's own program for an instant, so we only ask when it matters.
-  may_be_open = not @follower.is_holding(name)
-    or (folder.has_writer(name) else @events.saw_unclosed_write(name))
+  openness: Openness = if @follower.is_holding(name) {
+    @openness(folder, name)
+  } else {
+    :maybe_open
+  }
+
   sight = follower.Sight.contents(folder.read(name)) catch e {
     if e.reason is :missing and not @follower.club.has_contacts_in(name) {
       if @follower.forget(name) { @is_stale = true }
@@ -139,16 +148,28 @@ fn Watcher.look_at(edit self, folder: LogFolder, name: Text) -> Report? {
     follower.Sight.unreadable(kept("it can't be read ({e.reason})"))
   }
 
-  report = @follower.see(name, sight, may_be_open, Clock.monotonic())
+  report = @follower.see(name, sight, openness, Clock.monotonic())
   if report is not none { @is_stale = true }
   report
+}
+
+fn Watcher.openness(self, folder: LogFolder, name: Str) -> Openness {
+  // A failure mustn't let a rewrite through.
+  has_writer = folder.has_writer(name) catch _ { return :maybe_open }
+  match has_writer {
+    some(true) => :open
+    some(false) => :closed
+    none => if @events.saw_unclosed_write(name) { :maybe_open } else { :closed }
+  }
 }
 
 fn Watcher.lose_folder(edit self) {
   claim before Follower.see(_, _, sight, _, _) { sight is :unreadable(_) }
 
   sight = follower.Sight.unreadable(kept("its folder can't be read"))
-  for name in @follower.names() { _ = @follower.see(name, sight, true, Clock.monotonic()) }
+  for name in @follower.names() {
+    _ = @follower.see(name, sight, :maybe_open, Clock.monotonic())
+  }
 }
 
 fn kept(problem: Str) -> Text { "{problem}, so any contacts that were accepted still stand" }
