@@ -1,7 +1,7 @@
 # Notes
 
 ## Open questions
-- **If K1AB/P has counted as K1AB, and `P` is then taken out of `suffixes`, is K1AB needed again?** We say yes, even if no log has plain K1AB. It was on the worked list, so others may have skipped it, and a need is for what was counted, in the form that the rules then gave it. So a run under a mistaken `suffixes` line can leave needs that only working those stations clears.
+- **Should deleting the lines just before a struck last contact be held?** We say no, since any one line but the last can be deleted without a wait. But a rewrite that dies just after `X-` leaves the same bytes if the next contact that's logged is that last one again, with the same minute, call, band and region. We count that under README.md's limit of an old contact being appended again.
 
 ## Rules that must always hold
 1. The score always equals a fresh count of the accepted logs, under the rules in force.
@@ -37,6 +37,7 @@
 - A contact that's both struck out and outside the rules is counted as struck, and gets no warning.
 - Under `once`, a listed region is within reach whichever band it was lost on. The contest's hours never hide a need.
 - A need is for just what was counted, in the form that the rules then gave it. So if NY is worked and lost again while the wrong `multiply` is in force, the right rules list it as missing, but not as needed again.
+- If K1AB/P has counted as K1AB, and `P` is then taken out of `suffixes`, K1AB is needed again, even if no log has plain K1AB. So a run under a mistaken `suffixes` line can leave needs that only working those stations clears.
 - What a restart under other rules loses is on the board, but isn't printed.
 - A need from before a suffix was listed goes by its short call, and is hidden while that station counts on that band. If several needs are for one station and band, it's listed once, with the region and the log of the one that was lost last. They're separate again if the suffix is taken out.
 - The `duplicate:` line of a report names a station, so it has the short call.

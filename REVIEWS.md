@@ -1,5 +1,9 @@
 # Reviews
 
+The five bugs below have been dealt with. Four are fixed, and the edit to another user's log is now a
+limit in README.md, with a warning that says how to release it. The owner has settled the question on
+suffixes as the program answers it. The other gaps still stand.
+
 ## 2027-01-09, at 0d793cf
 
 All of this was run on the built program.

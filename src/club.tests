@@ -153,7 +153,6 @@ test "needs for one station are shown as one, by the last that was lost, and non
   expect club.shown_needs() == ["K1A on 20m", "K1A/P on 20m", "R1", "R2"]
 }
 
-// This pins the answer to the open question in NOTES.md.
 test "a short call that has counted is needed again once its suffix isn't listed" {
   var club = Club.new(Map(), rules_file.parse("suffixes P"))
   _ = club.give("ann", ["1200 20 K1A/P MA"])
