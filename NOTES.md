@@ -25,7 +25,8 @@
 - An `END-OF-LOG:` that has had contacts after it confirms nothing. It takes one more.
 - Case doesn't matter in calls or regions, zone 05 is zone 5, and K1AB/P is another station than K1AB unless `suffixes` lists P. A suffix is compared as text, so 07 isn't 7.
 - A changed line is reported as a correction if it keeps its call or its minute, and otherwise as a removal and an addition. One that keeps its call, band and minute is matched first. Here, and in deciding whether to hold an edit, the call is as it was logged, with any suffix.
-- Changes are accepted together if one look at the logs accepts them, and a start's new rules go with its first look. Edits that one look finds are looked at together when they've settled, which is later than any appends that were found with them. Their outcome counts even if it can't be published yet. Each is still printed as a step, in order of name, so a step's score, new region or passed credit may be undone by the next.
+- Changes are accepted together if one look at the logs accepts them, and a start's new rules go with its first look. Their outcome counts even if it can't be published yet. Each is still printed as a step, in order of name, so a step's score, new region or passed credit may be undone by the next.
+- Edits that one look finds are looked at together when they've settled. Any appends that were found with them have counted by then.
 - A miscopied call that's corrected is needed again, since others may have skipped that station. It stays listed until it's worked on that band.
 - Nothing is published or printed until it's saved. If saving fails, the old board stays, and the watcher tries again at each poll. A kill can lose printed lines, but not their effect on the board.
 - One watcher at a time may use an output folder. It refuses to start if accepted.state can't be decoded, or its needs contradict its logs. That file has no checksum.

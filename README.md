@@ -201,8 +201,9 @@ In these, the old version is the last one that was accepted.
 **Only tested**
 - Reading Cabrillo, the rules file and an earlier version's state, and placing unreadable lines among
   the contacts.
-- When each file is looked at, which changes are accepted together, keeping inotify's record of
-  unclosed writes, the other reasons to hold an edit, and that finished edits get through.
+- When each file is looked at, keeping inotify's record of unclosed writes, the other reasons to hold
+  an edit, and that finished edits get through.
+- Which changes are accepted together, and gathering their reports before any is printed.
 - Writing the board and the reports as text and JSON, the table of logs, warnings, worked.txt, the
   rest of what's printed, which reason is given for an exclusion, and which lost contact is shown for
   a station that had several calls.
