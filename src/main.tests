@@ -6,18 +6,13 @@ import json
 import system
 import tasks
 import server/scenarios {
-  CommandResult, HostProcess, main_host, power_loss, set_disk_fault, read_file, remove_file,
-  run_command, start_command, wait, write_file,
+  CommandResult, HostProcess, main_host, power_loss, read_file, remove_file, run_command,
+  set_disk_fault, start_command, wait, write_file,
 }
 import ./samples { Few, Sample, SampleRules, file, file_of_samples, model_count, model_score }
-
-// The machine starts with a folder of two logs, which share K1A on 20m.
-fn with_logs(scene: fn()) {
-  scenarios.run(main, autostart: false, () => {
-    write_file("logs/ann.log", file(["1200 20 K1A MA", "1202 20 K2A NY", "1204 40 K3A PA"]))
-    write_file("logs/bob.log", file(["1201 20 K1A MA", "1203 40 K1A MA"]))
-    scene()
-  })
+import ./scenes/machine {
+  board, expect_count, give_to_another_user, kill, needs_in_json, needs_in_text, needs_printed,
+  on_machine, published, score, start_watching, with_logs,
 }
 
 test "count prints the board" with scenarios {
@@ -59,15 +54,6 @@ test "count fails if it can't read everything, and so does a wrong command line"
     expect run_command("count").exit_code == 2
   })
 }
-
-fn start_watching(options: Str = "") -> HostProcess {
-  process = start_command("watch logs out {options}".trim())
-  wait(100ms)
-  process
-}
-
-fn board() -> Text { read_file("out/score.txt") else "" }
-fn score() -> Int? { try board().words().get(1)?.to_int() }
 
 test "a strike is published, with the credit that it passes on and what's needed again"
     with scenarios {
@@ -133,7 +119,7 @@ const four_contacts: List<Str> = [
 
 test "a rewrite that dies inside X-QSO: is still held after the next contact, until it's confirmed"
     with scenarios {
-  scenarios.run(main, autostart: false, () => {
+  on_machine(() => {
     write_file("logs/ann.log", file(four_contacts))
     _ = start_watching()
     left = file(four_contacts[..1]) + each("X", "X-", "X-Q")
@@ -180,8 +166,7 @@ test "whatever fails, a published contact survives a restart in mid-rewrite" wit
     first = start_watching("--poll 1s")
     write_file("logs/bob.log", file(["1201 20 K1A MA", "1203 40 K1A MA", "1205 20 K4A GA"]))
     simulate(() => wait(1500ms))
-    first.signal(:kill)
-    _ = first.wait_for_exit(1m)
+    kill(first)
     published = score()
 
     write_file("logs/bob.log", "")
@@ -270,8 +255,7 @@ test "only the first ten bad lines of a log are listed" with scenarios {
 
 test "another user's log is held while it's open, though the system won't say so" with scenarios {
   with_logs(() => {
-    main_host().run_function(() => file_details.chown("logs/ann.log", 1001, none))
-    main_host().edit_disk(disk => disk.user = 1002)
+    give_to_another_user("logs/ann.log")
     _ = start_watching()
     main_host().run_function(() => {
       expect io.is_open_for_writing("logs/ann.log") is none
@@ -295,11 +279,7 @@ test "a log is only said to be open if that's known, and otherwise the warning s
   is_another_users: Bool,
 ) with scenarios {
   with_logs(() => {
-    if is_another_users {
-      main_host().run_function(() => file_details.chown("logs/ann.log", 1001, none))
-      main_host().edit_disk(disk => disk.user = 1002)
-    }
-
+    if is_another_users { give_to_another_user("logs/ann.log") }
     _ = start_watching()
     var writers = List<io.File>(), is_held = false, region = "MA"
     for n, use in [FileUse.open, FileUse.open] + steps {
@@ -329,8 +309,7 @@ test "a log is only said to be open if that's known, and otherwise the warning s
 test "another user's open log passes for closed after a restart, or if another writer closes it"
     with scenarios {
   with_logs(() => {
-    main_host().run_function(() => file_details.chown("logs/ann.log", 1001, none))
-    main_host().edit_disk(disk => disk.user = 1002)
+    give_to_another_user("logs/ann.log")
     first = start_watching()
     log = main_host().run_function(() => io.open_to_write("logs/ann.log"))
     main_host().run_function(() => log.write_at(0, file(["1200 20 K1A MA", "1201 20 K9A MA"])))
@@ -338,8 +317,7 @@ test "another user's open log passes for closed after a restart, or if another w
     expect score() == 12
 
     if each(true, false) {
-      first.signal(:kill)
-      _ = first.wait_for_exit(1m)
+      kill(first)
       _ = start_watching()
     } else {
       main_host().run_function(() => io.open_to_write("logs/ann.log").close())
@@ -388,20 +366,6 @@ fn counting(logs: [List<Sample>], rules: SampleRules) -> Set<Text> {
   Set.of(worked + regions.map(region => "region {region}"))
 }
 
-fn needs_in_text() -> List<Text> {
-  section = board().cut_text("\nNeeded again:\n").1 else ""
-  section.cut_text("\n\n").0.lines().map(line => copy line.trim().cut_text(" (").0).sorted()
-}
-
-fn needs_in_json(published: Board) -> List<Text> {
-  stations = published.needed_again.map(need => "{need.call} on {need.band}")
-  (stations + published.regions_needed_again.map(region => "region {region}")).sorted()
-}
-
-fn needs_printed(output: Str) -> List<Text> {
-  output.lines().filter_map(line => copy try line.strip_prefix("  NEEDED AGAIN: ")).sorted()
-}
-
 fn start_under(rules: SampleRules?) -> HostProcess {
   write_file("rules.txt", (rules else return start_watching()).file())
   start_watching("--rules rules.txt")
@@ -409,7 +373,7 @@ fn start_under(rules: SampleRules?) -> HostProcess {
 
 test "what's published and printed matches a plain model" (first_rules: SampleRules?, steps: Steps)
     with scenarios {
-  scenarios.run(main, autostart: false, () => {
+  on_machine(() => {
     write_file("logs/notes.txt", "")
     var given = first_rules, process = start_under(given)
     var logs: List<List<Sample>> = [[], [], []], ever_counted = Set<Text>()
@@ -436,8 +400,7 @@ test "what's published and printed matches a plain model" (first_rules: SampleRu
           (process, already_printed) = (start_under(given), 0)
         }
         :restart(other_rules, appended_meanwhile) => {
-          process.signal(:kill)
-          _ = process.wait_for_exit(1m)
+          kill(process)
           for (operator, sample) in appended_meanwhile {
             logs[operator].push(sample)
             write_file("logs/{operator}.log", file_of_samples(logs[operator]))
@@ -450,18 +413,18 @@ test "what's published and printed matches a plain model" (first_rules: SampleRu
 
       wait(2s)
       rules = given else SampleRules {}
-      published = json.decode<Board>(read_file("out/score.json") else "")
-      expect score() == model_score(logs, rules) and published.score == model_score(logs, rules)
+      shown = published()
+      expect score() == model_score(logs, rules) and shown.score == model_score(logs, rules)
 
       lacking = rules.within_reach().difference(counting(logs, rules))
       known = Set.of(ever_counted.map(need => rules.shorten(need)))
       needed = lacking.intersection(known).keys().sorted()
-      expect needs_in_text() == needed and needs_in_json(published) == needed
+      expect needs_in_text() == needed and needs_in_json() == needed
 
       missing = lacking.filter_map(need => copy try need.strip_prefix("region ")).sorted()
-      expect published.missing_regions == if rules.regions.is_empty() { [] } else { missing }
+      expect shown.missing_regions == if rules.regions.is_empty() { [] } else { missing }
       for operator, samples in logs {
-        row = published.logs.first_where(each_row => each_row.log == "{operator}.log") else continue
+        row = shown.logs.first_where(each_row => each_row.log == "{operator}.log") else continue
         expect row.excluded == samples.count(sample => rules.excludes(sample))
         expect row.credited + row.duplicates + row.struck + row.excluded == samples.size
       }
@@ -470,10 +433,10 @@ test "what's published and printed matches a plain model" (first_rules: SampleRu
       for operator, samples in logs {
         name = "{operator}.log"
         is_gone = read_file("logs/{name}") is none
-        is_listed = published.logs.any(row => row.log == name)
+        is_listed = shown.logs.any(row => row.log == name)
         expect is_listed == (not is_gone or not samples.is_empty())
         if is_gone {
-          expect published.warnings.any(warning => warning.log == name) == is_listed
+          expect shown.warnings.any(warning => warning.log == name) == is_listed
         }
       }
 
@@ -494,7 +457,7 @@ test "what's appended while the watcher is stopped only makes needs of what coun
   earlier: Appends,
   meanwhile: Appends,
 ) with scenarios {
-  scenarios.run(main, autostart: false, () => {
+  on_machine(() => {
     write_file("logs/notes.txt", "")
     var logs: List<List<Sample>> = [[], [], []]
     for appends in [earlier, meanwhile] {
@@ -532,10 +495,7 @@ test "a file with no contacts is forgotten when it goes, even between runs" with
     expect board().contains("debug.log")
 
     is_restarted = each(false, true)
-    if is_restarted {
-      first.signal(:kill)
-      _ = first.wait_for_exit(1m)
-    }
+    if is_restarted { kill(first) }
 
     remove_file("logs/debug.log")
     if is_restarted { _ = start_watching() }
@@ -640,17 +600,6 @@ test "the output folder itself may be a link" with scenarios {
     process = start_watching()
     expect read_file("real/score.txt") == run_command("count logs").stdout
     expect process.stderr() == ""
-  })
-}
-
-// Runs count with these rules, on a machine that has just these logs.
-fn expect_count(rules: Str?, ann: Str, bob: Str?, board: Str) {
-  scenarios.run(main, autostart: false, () => {
-    write_file("logs/ann.log", ann)
-    if bob is some(text) { write_file("logs/bob.log", text) }
-    if rules is some(text) { write_file("rules.txt", text) }
-    command = if rules is none { "count logs" } else { "count logs --rules rules.txt" }
-    expect run_command(command) == CommandResult { stdout: "{board}\n" }
   })
 }
 
@@ -908,8 +857,7 @@ test "whatever fails under the wrong rules, the right ones bring back the same b
     power_loss()
     wrong = start_command("watch logs out --rules wrong.txt")
     simulate(() => wait(500ms))
-    wrong.signal(:kill)
-    _ = wrong.wait_for_exit(1m)
+    kill(wrong)
     power_loss()
     remove_file("out/score.txt")
     _ = start_watching("--rules right.txt")
@@ -1095,7 +1043,7 @@ test "an earlier version's credits and needs are published by their short calls"
     write_file("rules.txt", "suffixes P")
     _ = start_watching("--rules rules.txt")
     expect score() == 1 and board().ends_with("Needed again:\n  K2A on 20m (MA), was in ann.log\n")
-    expect needs_in_json(json.decode<Board>(read_file("out/score.json") else "")) == ["K2A on 20m"]
+    expect needs_in_json() == ["K2A on 20m"]
     expect read_file("out/worked.txt") == """
       Call  Band  Region  Time             Log
       K1A   20m   MA      2027-01-09 1200  ann.log
@@ -1238,7 +1186,7 @@ test "it takes eight words for a header to have a contact joined to it" with sce
 }
 
 test "a typo in a contact that follows an end mark is held, with a warning" with scenarios {
-  scenarios.run(main, autostart: false, () => {
+  on_machine(() => {
     ann = file(four_contacts[..1]) + "END-OF-LOG:" + file(four_contacts[1..3])
     write_file("logs/ann.log", ann)
     _ = start_watching()
@@ -1263,7 +1211,7 @@ test "a region that only a duplicate has doesn't count" with scenarios {
 
 test "nor is it needed again, unless it was published before the earlier contact came"
     with scenarios {
-  scenarios.run(main, autostart: false, () => {
+  on_machine(() => {
     later = each("logs/ann.log", "logs/zed.log")
     (has_run_before, was_published) = each((false, false), (true, false), (true, true))
     if has_run_before {
