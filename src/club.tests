@@ -1,9 +1,13 @@
 import ./logbook
 import ./board { Board }
 import ./rules_file
-import ./samples { Few, Sample, SampleRules, file_of_samples, log_of, model_count, model_score }
+import ./samples {
+  Few, Model, Sample, SampleRules, file_of_samples, log_of, needs_on, needs_printed,
+}
 
 const end = "END-OF-LOG:"
+
+fn finished_log(samples: [Sample]) -> Logbook { logbook.parse(file_of_samples(samples) + end) }
 
 fn Club.finish(edit self) {
   var reports = List<Report>()
@@ -46,23 +50,16 @@ test "a held version changes nothing, and neither does the same one again" {
 test "after any finished rewrites, the score and the needs match a plain model" (
   steps: List<(Few, List<Sample>)>,
 ) {
-  var club = Club.new(Map())
-  var logs: List<List<Sample>> = [[], [], []]
-  var ever_worked = Set<Text>()
+  var club = Club.new(Map()), model = Model()
   for (operator, samples) in steps {
-    logs[operator] = samples
-    _ = club.give_log("op{operator}", logbook.parse(file_of_samples(samples) + end))
+    model.logs[operator] = samples
+    _ = model.accept()
+    _ = club.give_log("op{operator}", finished_log(samples))
 
-    worked = Set.of(
-      logs
-        .flat_map(log => log.filter(sample => not sample.is_struck))
-        .map(sample => "{sample.call()} on {if sample.is_on_40 { 40 } else { 20 }}m")
-    )
-    ever_worked.add_all(worked)
     saved = bytes.try_decode<Saved>(bytes.encode(club.to_saved())) else panic("it reads back")
     club = Club.restore(saved) else panic("it can be restored")
-    expect club.tally.score() == model_score(logs)
-    expect club.needs() == ever_worked.difference(worked).keys().sorted()
+    expect club.tally.score() == model.score()
+    expect club.needs() == model.needs().filter(need => not need.starts_with("region "))
   }
 }
 
@@ -88,18 +85,16 @@ fn Club.restart(edit self, rules: Str) {
   @finish()
 }
 
-fn Club.shown_needs(self) -> List<Text> {
-  shown = Board.new(self, [])
-  shown.needed_again.map(need => "{need.call} on {need.band}") + shown.regions_needed_again
-}
+fn Club.shown_needs(self) -> List<Text> { needs_on(Board.new(self, [])) }
 
 test "what new rules exclude is needed again, unless it's out of their reach" {
   var club = Club.new(Map())
   _ = club.give("ann", ["1200 20 K1A MA", "1201 20 K2A NU", "1202 40 K3A NY"])
   club.restart("bands 20m\nregions MA NY")
-  expect club.shown_needs() == ["K2A on 20m", "NY"]
+  expect club.shown_needs() == ["K2A on 20m", "region NY"]
   club.restart("from 2027-01-10 0000")
-  expect club.shown_needs() == ["K1A on 20m", "K2A on 20m", "K3A on 40m", "MA", "NU", "NY"]
+  expect club.shown_needs()
+    == ["K1A on 20m", "K2A on 20m", "K3A on 40m", "region MA", "region NU", "region NY"]
   club.restart("")
   expect club.shown_needs().is_empty() and club.tally.score() == 9
 }
@@ -109,16 +104,16 @@ test "a need that's hidden shows again when the rules allow it" {
   var club = Club.new(Map(), rules_file.parse(per_band))
   _ = club.give("ann", ["1200 20 K1A NY", "1201 40 K1A NY"])
   _ = club.give("ann", ["X 1200 20 K1A NY", "1201 40 K1A NY"])
-  expect club.shown_needs() == ["K1A on 20m", "NY/20m"]
+  expect club.shown_needs() == ["K1A on 20m", "region NY/20m"]
 
   club.restart("bands 40m\nmultiply per-band")
   expect club.shown_needs().is_empty()
   club.restart("")
   expect club.shown_needs() == ["K1A on 20m"]
   _ = club.give("ann", ["X 1200 20 K1A NY", "X 1201 40 K1A NY"])
-  expect club.shown_needs() == ["K1A on 40m", "K1A on 20m", "NY"]
+  expect club.shown_needs() == ["K1A on 40m", "K1A on 20m", "region NY"]
   club.restart(per_band)
-  expect club.shown_needs() == ["K1A on 40m", "K1A on 20m", "NY/20m", "NY/40m"]
+  expect club.shown_needs() == ["K1A on 40m", "K1A on 20m", "region NY/20m", "region NY/40m"]
 }
 
 test "the loss of an excluded contact is held like any other" {
@@ -148,9 +143,9 @@ test "needs for one station are shown as one, by the last that was lost, and non
     == [board.Need { call: "K1A", band: "20m", region: "R{last}", was_in: "op{last}" }]
 
   _ = club.give("cy", ["1300 20 K1A/M R0"])
-  expect club.shown_needs() == ["R1", "R2"]
+  expect club.shown_needs() == ["region R1", "region R2"]
   club.restart("")
-  expect club.shown_needs() == ["K1A on 20m", "K1A/P on 20m", "R1", "R2"]
+  expect club.shown_needs() == ["K1A on 20m", "K1A/P on 20m", "region R1", "region R2"]
 }
 
 test "a short call that has counted is needed again once its suffix isn't listed" {
@@ -173,28 +168,22 @@ type Step = rewrite(operator: Few, List<Sample>) | restart(SampleRules)
 test "through any edits and changes of rules, the needs shown match a plain model" (
   steps: List<Step>,
 ) {
-  var club = Club.new(Map()), contest = SampleRules {}
-  var logs: List<List<Sample>> = [[], [], []], ever_counted = Set<Text>()
+  var club = Club.new(Map()), model = Model()
   for step in steps {
     match step {
       :rewrite(operator, samples) => {
-        logs[operator] = samples
-        _ = club.give_log("op{operator}", logbook.parse(file_of_samples(samples) + end))
+        model.logs[operator] = samples
+        _ = club.give_log("op{operator}", finished_log(samples))
       }
       :restart(other) => {
-        contest = other
+        model.rules = other
         club.restart(other.file())
       }
     }
 
-    (worked, regions) = model_count(logs, contest)
-    counting = Set.of(worked + regions.map(region => "region {region}"))
-    ever_counted.add_all(counting)
-    known = Set.of(ever_counted.map(need => contest.shorten(need)))
-    needed = known.difference(counting).intersection(contest.within_reach())
-    expect club.tally.score() == model_score(logs, contest)
-    expect club.shown_needs().sorted()
-      == needed.map(need => copy need.trim_prefix("region ")).sorted()
+    _ = model.accept()
+    expect club.tally.score() == model.score()
+    expect club.shown_needs().sorted() == model.needs()
   }
 }
 
@@ -203,23 +192,19 @@ type Rewrites = [List<Sample>; 3]
 test "logs that are rewritten together make needs of just what counted before and doesn't now" (
   batches: List<Rewrites>,
 ) {
-  var club = Club.new(Map()), counted = Set<Text>(), ever_counted = Set<Text>()
+  var club = Club.new(Map()), model = Model()
   for logs in batches {
     var reports = List<Report>()
     for operator, samples in logs {
-      found = logbook.parse(file_of_samples(samples) + end)
+      found = finished_log(samples)
       if club.offer("op{operator}", found, :done) is :accepted(report) { reports.push(report) }
     }
 
     club.end_batch(edit reports)
-    (worked, regions) = model_count(logs)
-    counting = Set.of(worked + regions)
-    printed = reports.map(report => report.to_text().replace("region ", "")).join("")
-    announced = printed.lines().filter_map(line => copy try line.strip_prefix("  NEEDED AGAIN: "))
-    expect Set.of(announced) == counted.difference(counting)
-    expect Set.of(club.shown_needs()) == ever_counted.difference(counting)
-    ever_counted.add_all(counting)
-    counted = counting
+    model.logs = copy logs[..]
+    lost = model.accept()
+    expect Set.of(needs_printed(reports.map(report => report.to_text()).join(""))) == lost
+    expect club.shown_needs().sorted() == model.needs()
   }
 }
 
@@ -230,5 +215,5 @@ test "a need shows the contact that counted, and not one that the credit passed 
   for name in ["ann", "bob"] { _ = club.offer(name, log_of([end]), :done) }
   club.finish()
   expect club.needed.values().map(lost => lost.log) == ["ann"]
-  expect club.shown_needs() == ["K1A on 20m", "MA"]
+  expect club.shown_needs() == ["K1A on 20m", "region MA"]
 }

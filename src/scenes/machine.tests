@@ -6,7 +6,7 @@ import server/scenarios {
 }
 import ../board { Board }
 import ../main
-import ../samples { file }
+import ../samples { file, needs_on }
 
 // The machine starts with no files.
 pub fn on_machine(scene: fn()) { scenarios.run(main.main, autostart: false, scene) }
@@ -52,18 +52,10 @@ pub fn board() -> Text { read_file("out/score.txt") else "" }
 pub fn score() -> Int? { try board().words().get(1)?.to_int() }
 pub fn published() -> Board { json.decode<Board>(read_file("out/score.json") else "") }
 
-// These three give needs such as "K1A on 20m" and "region NY", sorted.
+// These two give needs such as "K1A on 20m" and "region NY", sorted.
 pub fn needs_in_text() -> List<Text> {
   section = board().cut_text("\nNeeded again:\n").1 else ""
   section.cut_text("\n\n").0.lines().map(line => copy line.trim().cut_text(" (").0).sorted()
 }
 
-pub fn needs_in_json() -> List<Text> {
-  shown = published()
-  stations = shown.needed_again.map(need => "{need.call} on {need.band}")
-  (stations + shown.regions_needed_again.map(region => "region {region}")).sorted()
-}
-
-pub fn needs_printed(output: Str) -> List<Text> {
-  output.lines().filter_map(line => copy try line.strip_prefix("  NEEDED AGAIN: ")).sorted()
-}
+pub fn needs_in_json() -> List<Text> { needs_on(published()).sorted() }

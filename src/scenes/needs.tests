@@ -1,8 +1,8 @@
 // What's needed again across edits and restarts, mostly against the plain model.
 import server/scenarios { HostProcess, power_loss, read_file, remove_file, wait, write_file }
-import ../samples { Few, Sample, SampleRules, file, file_of_samples, model_count, model_score }
+import ../samples { Few, Model, Sample, SampleRules, file, file_of_samples, needs_printed }
 import ./machine {
-  kill, needs_in_json, needs_in_text, needs_printed, on_machine, published, score, start_watching,
+  kill, needs_in_json, needs_in_text, on_machine, published, score, start_watching,
 }
 
 test "a duplicate's region is only needed again if it was published before the earlier contact came"
@@ -38,38 +38,59 @@ type Step =
 type Appends = List<(Few, Sample)> where it.size <= 4
 type Steps = List<Step> where it.size <= 8
 
-// What counts, in the words that are used when it's needed again.
-fn counting(logs: [List<Sample>], rules: SampleRules) -> Set<Text> {
-  (worked, regions) = model_count(logs, rules)
-  Set.of(worked + regions.map(region => "region {region}"))
-}
-
 fn start_under(rules: SampleRules?) -> HostProcess {
   write_file("rules.txt", (rules else return start_watching()).file())
   start_watching("--rules rules.txt")
+}
+
+// Adds these contacts to the model's logs, and to the files.
+fn append(edit model: Model, appends: [(Few, Sample)]) {
+  for (operator, sample) in appends {
+    model.logs[operator].push(sample)
+    write_file("logs/{operator}.log", file_of_samples(model.logs[operator]))
+  }
+}
+
+fn expect_board_of(model: Model) {
+  shown = published()
+  expect score() == model.score() and shown.score == model.score()
+  expect needs_in_text() == model.needs() and needs_in_json() == model.needs()
+  expect shown.missing_regions == model.missing_regions()
+  for operator, samples in model.logs {
+    name = "{operator}.log"
+    listed = shown.logs.first_where(row => row.log == name)
+    if listed is some(row) {
+      expect row.excluded == samples.count(sample => model.rules.excludes(sample))
+      expect row.credited + row.duplicates + row.struck + row.excluded == samples.size
+    }
+
+    // A log that's gone is listed, and warned of, just if it has left contacts behind.
+    is_gone = read_file("logs/{name}") is none
+    is_listed = listed is not none
+    expect is_listed == (not is_gone or not samples.is_empty())
+    if is_gone {
+      expect shown.warnings.any(warning => warning.log == name) == is_listed
+    }
+  }
 }
 
 test "what's published and printed matches a plain model" (first_rules: SampleRules?, steps: Steps)
     with scenarios {
   on_machine(() => {
     write_file("logs/notes.txt", "")
-    var given = first_rules, process = start_under(given)
-    var logs: List<List<Sample>> = [[], [], []], ever_counted = Set<Text>()
+    var given = first_rules, process = start_under(given), model = Model()
     for step in steps {
-      counted = counting(logs, given else SampleRules {})
-      ever_counted.add_all(counted)
       var already_printed = process.stdout().size
       match step {
-        :append(operator, sample) => {
-          logs[operator].push(sample)
-          write_file("logs/{operator}.log", file_of_samples(logs[operator]))
-        }
+        :append(operator, sample) => append(edit model, [(operator, sample)])
         :rewrite(operator, samples) => {
-          logs[operator] = samples
+          model.logs[operator] = samples
           write_file("logs/{operator}.log", file_of_samples(samples) + "END-OF-LOG:\n")
         }
-        :die_rewriting(operator, written) =>
-          write_file("logs/{operator}.log", file_of_samples(logs[operator]).first_bytes(written))
+        :die_rewriting(operator, written) => {
+          whole = file_of_samples(model.logs[operator])
+          write_file("logs/{operator}.log", whole.first_bytes(written))
+        }
         :remove(operator) => if read_file("logs/{operator}.log") is not none {
           remove_file("logs/{operator}.log")
         }
@@ -79,46 +100,17 @@ test "what's published and printed matches a plain model" (first_rules: SampleRu
         }
         :restart(other_rules, appended_meanwhile) => {
           kill(process)
-          for (operator, sample) in appended_meanwhile {
-            logs[operator].push(sample)
-            write_file("logs/{operator}.log", file_of_samples(logs[operator]))
-          }
-
+          append(edit model, appended_meanwhile)
           given = other_rules
           (process, already_printed) = (start_under(given), 0)
         }
       }
 
       wait(2s)
-      rules = given else SampleRules {}
-      shown = published()
-      expect score() == model_score(logs, rules) and shown.score == model_score(logs, rules)
+      model.rules = given else SampleRules {}
+      lost = model.accept().keys().sorted()
+      expect_board_of(model)
 
-      lacking = rules.within_reach().difference(counting(logs, rules))
-      known = Set.of(ever_counted.map(need => rules.shorten(need)))
-      needed = lacking.intersection(known).keys().sorted()
-      expect needs_in_text() == needed and needs_in_json() == needed
-
-      missing = lacking.filter_map(need => copy try need.strip_prefix("region ")).sorted()
-      expect shown.missing_regions == if rules.regions.is_empty() { [] } else { missing }
-      for operator, samples in logs {
-        row = shown.logs.first_where(each_row => each_row.log == "{operator}.log") else continue
-        expect row.excluded == samples.count(sample => rules.excludes(sample))
-        expect row.credited + row.duplicates + row.struck + row.excluded == samples.size
-      }
-
-      // A log that's gone is listed, and warned of, just if it has left contacts behind.
-      for operator, samples in logs {
-        name = "{operator}.log"
-        is_gone = read_file("logs/{name}") is none
-        is_listed = shown.logs.any(row => row.log == name)
-        expect is_listed == (not is_gone or not samples.is_empty())
-        if is_gone {
-          expect shown.warnings.any(warning => warning.log == name) == is_listed
-        }
-      }
-
-      lost = counted.difference(counting(logs, rules)).keys().sorted()
       printed = needs_printed(process.stdout()[already_printed..])
       match step {
         // What a change of rules loses is only on the board.
@@ -137,16 +129,12 @@ test "what's appended while the watcher is stopped only makes needs of what coun
 ) with scenarios {
   on_machine(() => {
     write_file("logs/notes.txt", "")
-    var logs: List<List<Sample>> = [[], [], []]
+    var model = Model()
+    model.rules = contest
     for appends in [earlier, meanwhile] {
-      counted = counting(logs, contest)
-      for (operator, sample) in appends {
-        logs[operator].push(sample)
-        write_file("logs/{operator}.log", file_of_samples(logs[operator]))
-      }
-
+      append(edit model, appends)
       process = start_under(contest)
-      lost = counted.difference(counting(logs, contest))
+      lost = model.accept()
       expect needs_in_text() == lost.keys().sorted()
       expect Set.of(needs_printed(process.stdout())) == lost
       power_loss()
