@@ -251,25 +251,6 @@ fn OldLine.rewritten(self, edit_: LineEdit) -> Text {
   now.written()
 }
 
-test "wherever a busy log's rewrite is cut, no contact that it has yet to write is withdrawn" (
-  rewrite: BusyRewrite,
-) {
-  accepted = logbook.parse(rewrite.map(((was, _)) => was.written()).join(""))
-  var written = ""
-  for index, (line, edit_) in rewrite {
-    to_come = rewrite[index..].filter(((_, each)) => each is not :delete)
-    owed = logbook.parse(to_come.map(((was, _)) => was.written()).join("")).contacts
-    next = line.rewritten(edit_)
-    for size in 0..next.size {
-      found = logbook.parse(concat([written, next.bytes[..size]]))
-      expect judge(accepted, found, :done) is :hold(_)
-        or owed.all(contact => found.contacts.has(contact))
-    }
-
-    written.add(next)
-  }
-}
-
 // What comes before each line, in both versions.
 table Filler | text: Str {
   nothing    | ""
@@ -279,14 +260,50 @@ table Filler | text: Str {
   end_mark   | "END-OF-LOG:\n"
 }
 
+// The version that the rewrite replaces.
+fn old_log(rewrite: [(OldLine, LineEdit)], filler: Filler = :nothing) -> Logbook {
+  logbook.parse(rewrite.map(((was, _)) => filler.text + was.written()).join(""))
+}
+
+// What a rewrite leaves if it dies at some byte, and the old contacts that it has yet to write.
+data Cut { written: List<u8>, owed: List<Contact> }
+
+fn cuts(rewrite: BusyRewrite, filler: Filler = :nothing) -> List<Cut> {
+  var found = List<Cut>(), whole_lines = ""
+  for index, (line, edit_) in rewrite {
+    owed = old_log(rewrite[index..].filter(((_, each)) => each is not :delete)).contacts
+    next = filler.text + line.rewritten(edit_)
+    for size in 0..next.size {
+      found.push(Cut { written: concat([whole_lines, next.bytes[..size]]), owed })
+    }
+
+    whole_lines.add(next)
+  }
+
+  found
+}
+
+fn withdraws_none_of(owed: [Contact], accepted: Logbook, found: Logbook) -> Bool {
+  judge(accepted, found, :done) is :hold(_) or owed.all(contact => found.contacts.has(contact))
+}
+
+test "wherever a busy log's rewrite is cut, no contact that it has yet to write is withdrawn" (
+  rewrite: BusyRewrite,
+) {
+  accepted = old_log(rewrite)
+  for cut in cuts(rewrite) {
+    expect withdraws_none_of(cut.owed, accepted, logbook.parse(cut.written))
+  }
+}
+
 type Logged = List<Sample> where it.size <= 2
 
-test "nor is one if its program then logs new contacts, until the log is as long as it was" (
+test "new contacts don't confirm a busy log's cut rewrite until the log is as long as it was" (
   rewrite: BusyRewrite,
   filler: Filler,
   logged: Logged,
 ) {
-  accepted = logbook.parse(rewrite.map(((was, _)) => filler.text + was.written()).join(""))
+  accepted = old_log(rewrite, filler)
   appended = samples.file_of_samples(
     logged.filter(
       sample => not rewrite.any(
@@ -296,19 +313,10 @@ test "nor is one if its program then logs new contacts, until the log is as long
     )
   )
 
-  var written = ""
-  for index, (line, edit_) in rewrite {
-    to_come = rewrite[index..].filter(((_, each)) => each is not :delete)
-    owed = logbook.parse(to_come.map(((was, _)) => was.written()).join("")).contacts
-    next = filler.text + line.rewritten(edit_)
-    for size in 0..next.size {
-      found = logbook.parse(concat([written, next.bytes[..size], appended]))
-      expect found.contacts.size >= accepted.contacts.size
-        or judge(accepted, found, :done) is :hold(_)
-        or owed.all(contact => found.contacts.has(contact))
-    }
-
-    written.add(next)
+  for cut in cuts(rewrite, filler) {
+    found = logbook.parse(concat([cut.written, appended]))
+    expect found.contacts.size >= accepted.contacts.size
+      or withdraws_none_of(cut.owed, accepted, found)
   }
 }
 
