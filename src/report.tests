@@ -124,7 +124,7 @@ test "correcting a suffix, or a portable contact's time, changes no credit" {
   ]
 }
 
-test "nor does it when another line of that minute is deleted with it" {
+test "correcting a suffix changes no credit when another line of that minute is deleted with it" {
   was: List<Str> = ["X 1202 20 K3A ME", "1202 20 K2A/P ME"]
   expect not printed(was, ["1202 20 K2A ME"], portable).any(line => line.contains("credit"))
 }

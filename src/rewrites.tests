@@ -81,7 +81,7 @@ test "one new contact after a rewrite has died doesn't confirm that two were los
   expect verdict([a, b, c], [a, d]) == :hold(:cut_short)
 }
 
-test "nor does one that has the call or the minute of the old last contact" {
+test "a new contact with the old last one's call or minute doesn't confirm that two were lost" {
   expect verdict([a, b, c], [a, each("1204 20 K5A OH", "1208 20 K3A PA")]) == :hold(:cut_short)
 }
 
@@ -92,7 +92,7 @@ test "what's appended after a rewrite has died can pass for a finished edit" {
   expect verdict([a, b, each(c, "X {c}")], [a, "X {c}"]) == :rewrite  // c has followed an X-.
 }
 
-test "so can a rewrite that inserts, reorders or overwrites lines, and stops" {
+test "a rewrite that inserts, reorders or overwrites lines, and stops, can pass for a finished edit" {
   expect verdict([a, b], [a, "1202 20 K5A OH"]) == :rewrite        // It's inserting that before b.
   expect verdict([a, b], [a, c], :has_open) == :rewrite            // The same, out of time order.
   expect verdict([a, d, b], [a, b, c], :has_open) == :rewrite      // It's inserting c and sorting.

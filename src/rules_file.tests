@@ -4,7 +4,7 @@ fn at(clock: Str) -> Moment {
   time.parse("2027-01-09T{clock}:00Z") else panic("it's a time")
 }
 
-test "every line is optional" {
+test "every line of a rules file is optional" {
   expect parse(each("", "\n \r\n", "# bands 20m\n  #x", "multiply once"))
     == Rules { is_given: true }
   expect parse("to 2027-01-09 1200") == Rules { to: at("12:00"), is_given: true }

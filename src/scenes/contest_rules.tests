@@ -7,7 +7,7 @@ import ./machine { board, expect_count, start_watching, with_logs }
 const sprint = "# Winter Sprint\nfrom 2027-01-09 1200\nto 2027-01-09 2359\nbands 40m 20m\n"
   + "regions CT MA NY\n"
 
-test "empty rules only add the column" with scenarios {
+test "an empty rules file only adds the Excluded column" with scenarios {
   board = """
     Score: 1 (1 contact x 1 region)
     Bands: 20m 1
