@@ -16,7 +16,8 @@ test "count fails if it can't read everything, and so does a wrong command line"
 test "watch doesn't start without its logs, or with no time to settle" with scenarios {
   with_logs(() => {
     expect run_command("watch nowhere out").exit_code == 1
-    expect run_command("watch logs out --settle 0s").exit_code == 2
+    refused = run_command("watch logs out --settle 0s")
+    expect refused.exit_code == 2 and refused.stdout == "" and refused.stderr.contains("settle")
   })
 }
 
@@ -37,6 +38,14 @@ test "watch doesn't start, and publishes nothing, if its rules are bad or missin
     expect run_command("watch logs out --rules rules.txt") == CommandResult { exit_code: 1, stderr }
     expect run_command("watch logs out --rules nowhere").exit_code == 1
     expect not main_host().run_function(() => io.exists("out"))
+  })
+}
+
+test "per-band with no list of bands is refused at its own line" with scenarios {
+  with_logs(() => {
+    write_file("rules.txt", "regions MA\nmultiply per-band\nsuffixes P\n")
+    stderr = "clubscore: line 2 of the rules: per-band needs a list of bands\n"
+    expect run_command("count logs --rules rules.txt") == CommandResult { exit_code: 1, stderr }
   })
 }
 

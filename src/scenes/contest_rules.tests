@@ -19,6 +19,16 @@ test "an empty rules file only adds the Excluded column" with scenarios {
   expect_count("", file(["1200 20 K1A MA"]), none, board)
 }
 
+test "a log with only a struck contact scores nothing, and lists no band or region" with scenarios {
+  board = """
+    Score: 0 (0 contacts x 0 regions)
+
+    Log      Credited  Duplicates  Struck  Excluded
+    ann.log         0           0       1         0
+    """
+  expect_count("", file(["X 1200 20 K1AB MA"]) + "END-OF-LOG:", none, board)
+}
+
 test "with no rules, the JSON still has missing regions and excluded contacts" with scenarios {
   with_logs(() => {
     _ = start_watching()

@@ -1,7 +1,7 @@
 // The board that count prints, and how the lines of a log are read for it.
 import server/scenarios { CommandResult, run_command, write_file }
 import ../samples { file }
-import ./machine { expect_count, with_logs }
+import ./machine { expect_count, on_machine, with_logs }
 
 test "count prints the board" with scenarios {
   with_logs(() => {
@@ -185,5 +185,101 @@ test "a header needs eight words after its QSO: to have a contact joined to it" 
     Warnings:
       ann.log: line 2 isn't counted: a contact has been joined to a header. Put a line break before it
     """
+  expect_count(none, ann, none, board)
+}
+
+test "only the files that are named as logs are read, and capitals sort first" with scenarios {
+  on_machine(() => {
+    write_file("logs/ann.log", file(["1200 20 K1AB NY"]))
+    write_file("logs/ZED.CBR", file(["1200 20 K1AB MA"]))
+    write_file("logs/bob.log", "")
+    write_file("logs/.ann.log", file(["1100 20 K2CD PA"]))
+    write_file("logs/ann.log~", file(["1100 20 K3EF PA"]))
+    write_file("logs/notes.txt", file(["1100 20 K4GH PA"]))
+    write_file("logs/old/bob.log", file(["1100 20 K5IJ PA"]))
+    board = """
+      Score: 1 (1 contact x 1 region)
+      Bands: 20m 1
+      Regions: MA
+
+      Log      Credited  Duplicates  Struck
+      ZED.CBR         1           0       0
+      ann.log         0           1       0
+      bob.log         0           0       0
+
+      """
+    expect run_command("count logs") == CommandResult { stdout: board }
+  })
+}
+
+test "a band takes in both of its edges, and its designator" with scenarios {
+  ann = """
+    QSO: 1799 CW 2027-01-09 1200 W1AW 599 CT K1AB 599 MA
+    QSO: 1800 CW 2027-01-09 1201 W1AW 599 CT K1AB 599 MA
+    QSO: 2000 CW 2027-01-09 1202 W1AW 599 CT K1AB 599 MA
+    QSO: 14350 CW 2027-01-09 1203 W1AW 599 CT K1AB 599 MA
+    QSO: 14351 CW 2027-01-09 1204 W1AW 599 CT K1AB 599 MA
+    QSO: 50 CW 2027-01-09 1205 W1AW 599 CT K1AB 599 MA
+    QSO: 50125 CW 2027-01-09 1206 W1AW 599 CT K1AB 599 MA
+    QSO: 144 CW 2027-01-09 1207 W1AW 599 CT K1AB 599 MA
+    QSO: 1.2g CW 2027-01-09 1208 W1AW 599 CT K1AB 599 MA
+
+    """
+  board = """
+    Score: 5 (5 contacts x 1 region)
+    Bands: 160m 1, 20m 1, 6m 1, 2m 1, 23cm 1
+    Regions: MA
+
+    Log      Credited  Duplicates  Struck
+    ann.log         5           2       0
+
+    Warnings:
+      ann.log: line 1 isn't counted: the frequency isn't in a known band
+      ann.log: line 5 isn't counted: the frequency isn't in a known band
+    """
+  expect_count(none, ann, none, board)
+}
+
+test "exchanges of any length are counted, but a last line with no line break isn't"
+    with scenarios {
+  ann = "\u{feff}QSO: 14025 CW 2027-01-09 1200 W1AW CT K1AB MA\n"
+    + "QSO:\t14025\tPH 2027-01-09 1201 W1AW 59 CT K1AB 59 ME\n"
+    + "QSO: 14025 CW 2027-01-09 1202 W1AW 599 2 CT K2CD 599 77 NY\n"
+    + "QSO: 14025 CW 2027-01-09 1203 W1AW 599 CT K3EF 599 PA 1\n"
+    + "QSO: 14025 CW 2027-01-09 1204 W1AW 599 CT K4GH 599 GA"
+  board = """
+    Score: 9 (3 contacts x 3 regions)
+    Bands: 20m 3
+    Regions: MA NY PA
+
+    Log      Credited  Duplicates  Struck
+    ann.log         3           1       0
+
+    Warnings:
+      ann.log: the last line isn't counted until it has a line break
+    """
+  expect_count(none, ann, none, board)
+}
+
+test "the eleventh bad line isn't listed, and a contact after it still counts" with scenarios {
+  ann = file(["1200 20 K2CD N?"]) + "QTC: 14025 CW\n".repeat(10) + file(["1200 20 K1AB MA"])
+  var board = """
+    Score: 1 (1 contact x 1 region)
+    Bands: 20m 1
+    Regions: MA
+
+    Log      Credited  Duplicates  Struck
+    ann.log         1           0       0
+
+    Warnings:
+      ann.log: line 1 isn't counted: a region has only letters and digits
+
+    """
+  unknown_tag = "it doesn't begin with QSO:, X-QSO: or a Cabrillo header"
+  for number in 2..=10 {
+    board.add("  ann.log: line {number} isn't counted: {unknown_tag}\n")
+  }
+
+  board.add("  ann.log: more lines can't be read either")
   expect_count(none, ann, none, board)
 }

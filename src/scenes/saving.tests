@@ -21,7 +21,7 @@ test "a second watcher is refused, and so is a damaged state, which is left alon
     write_file("out/accepted.state", "junk")
     refused = run_command("watch logs out")
     expect refused.exit_code == 1 and refused.stderr.contains("accepted.state is damaged")
-    expect read_file("out/accepted.state") == "junk"
+    expect refused.stdout == "" and read_file("out/accepted.state") == "junk"
   })
 }
 
