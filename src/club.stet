@@ -5,7 +5,8 @@ import ./logbook { Logbook }
 import ./progress { is_cut_rewrite }
 import ./report { Report }
 import ./rewrites {
-  Hold, Writer, adds_end_mark, is_logged_after_cut, looks_damaged, looks_unfinished, only_adds,
+  Hold, Writer, adds_end_mark_spec, is_logged_after_cut, looks_damaged, looks_unfinished,
+  only_adds_spec,
 }
 import ./rules { Multiplier, Rules, short_calls_stay }
 import ./score { Entry, Logs, Tally }
@@ -251,18 +252,18 @@ pub fn Club.offer(edit self, name: Text, found: Logbook, writer: Writer) -> Outc
 
   // A new log or an append is always accepted.
   claim if result is :held(_) {
-    (old @logs).get(name) is some(was) and not only_adds(was, found)
+    (old @logs).get(name) is some(was) and not only_adds_spec(was, found)
   }
 
   // A file that's caught in mid-rewrite withdraws nothing.
   claim if (old @logs).get(name) is some(was) and looks_unfinished(was, found, writer) {
-    @logs.get(name) is some(now) and only_adds(was, now)
+    @logs.get(name) is some(now) and only_adds_spec(was, now)
   }
 
   // However long its writer has been gone, a rewrite that keeps, corrects or deletes each line in
   // turn withdraws no contact that it has yet to write.
   claim if (old @logs).get(name) is some(was) and is_cut_rewrite(was.rows(), found.rows()) {
-    adds_end_mark(was, found) or @logs.get(name) is some(now) and only_adds(was, now)
+    adds_end_mark_spec(was, found) or @logs.get(name) is some(now) and only_adds_spec(was, now)
   }
 
   // Nor does it once its program has logged on, for as long as the log is shorter than it was.

@@ -4,7 +4,7 @@ import ./board { Warning }
 import ./club { Club }
 import ./logbook
 import ./report { Report }
-import ./rewrites { Writer, only_adds }
+import ./rewrites { Writer, only_adds_spec }
 
 // What one look at a file found.
 pub type Sight = contents(List<u8>) | unreadable(reason: Text)
@@ -68,13 +68,13 @@ pub fn Follower.see(
   // So a file that has just changed withdraws nothing, and nor does a shorter one that may be open.
   claim if (old @club).logs.get(name) is some(was) {
     @club.logs.get(name) is some(is_now)
-      and (if (old self).is_settling(name, old sight, now) { only_adds(was, is_now) })
+      and (if (old self).is_settling(name, old sight, now) { only_adds_spec(was, is_now) })
       and (if openness is not :closed { is_now.contacts.size >= was.contacts.size })
   }
 
   // A new log or an append is accepted at once.
   claim if old sight is :contents(bytes) and @club.logs.get(name) != logbook.parse(bytes) {
-    (old @club).logs.get(name) is some(was) and not only_adds(was, logbook.parse(bytes))
+    (old @club).logs.get(name) is some(was) and not only_adds_spec(was, logbook.parse(bytes))
   }
 
   // Every change to the club is reported, so that it gets published.

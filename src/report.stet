@@ -38,7 +38,7 @@ pub fn Report.new(
 
   var kind = Kind.first(now.contacts.size), edits = List<Change>()
   if was is some(earlier) {
-    kind = if rewrites.starts_with(now, earlier) { :appended } else { :edited }
+    kind = if rewrites.only_adds(earlier, now) { :appended } else { :edited }
     edits = changes.between(earlier.contacts, now.contacts)
   }
 

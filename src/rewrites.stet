@@ -3,6 +3,8 @@
 // Waiting isn't enough to tell, since a writer can stall for any length of time, or die. So a
 // version that changes earlier contacts has to show, by what's in it, that its writer got to the
 // end.
+part rewrites_spec
+
 import ./changes { Comparison, Fate }
 import ./contact { Contact }
 import ./logbook { BadLine, Logbook }
@@ -29,10 +31,11 @@ pub table Hold | message: Str {
 pub type Verdict = append | rewrite | hold(Hold)
 
 pub fn judge(accepted: Logbook, found: Logbook, writer: Writer) -> Verdict {
-  claim (result is :append) == only_adds(accepted, found)
+  claim (result is :append) == only_adds_spec(accepted, found)
   claim if result is :rewrite { not looks_unfinished(accepted, found, writer) }
   claim if result is :rewrite { not looks_damaged(accepted, found) }
-  claim if is_cut_rewrite(accepted.rows(), found.rows()) and not adds_end_mark(accepted, found) {
+  claim if is_cut_rewrite(accepted.rows(), found.rows())
+      and not adds_end_mark_spec(accepted, found) {
     result is not :rewrite
   }
 
@@ -40,13 +43,15 @@ pub fn judge(accepted: Logbook, found: Logbook, writer: Writer) -> Verdict {
   claim if result is :hold(:still_open) { writer is :has_open }
 
   // A finished rewrite that's marked as such is never refused.
-  claim if writer is :done and not found.has_partial_line and not gains_bad_line(accepted, found) {
+  claim if writer is :done
+      and not found.has_partial_line
+      and not gains_bad_line_spec(accepted, found) {
     if found.final_end_marks > 0 and found.inner_end_marks >= accepted.inner_end_marks {
       result is not :hold(_)
     }
   }
 
-  if starts_with(found, accepted) { return :append }
+  if only_adds(accepted, found) { return :append }
   if writer is :active { return :hold(:unsettled) }
   if found.has_partial_line { return :hold(:partial_line) }
 
@@ -67,15 +72,15 @@ pub fn judge(accepted: Logbook, found: Logbook, writer: Writer) -> Verdict {
   if writer is :may_have_open { return :hold(:maybe_open) }
 
   // What looks like a correction may be another contact, beside the line that was broken.
-  if comparison.fates.any(fate => fate is not :kept(_)) and has_new_bad_line(accepted, found) {
+  if comparison.fates.any(fate => fate is not :kept(_)) and gains_bad_line(accepted, found) {
     return :hold(:damaged)
   }
 
-  if has_new_end_mark(accepted, found) { return :rewrite }
+  if adds_end_mark(accepted, found) { return :rewrite }
 
   // A log that ended with a mark is expected to do so again.
   if (accepted.final_end_marks == 0 or found.final_end_marks > 0)
-      and not starts_with(accepted, found)
+      and not is_just_the_start(accepted, found)
       and not may_be_cut
       and (reaches_old_end(accepted, found, comparison) or has_every_contact(accepted, found)) {
     return :rewrite
@@ -84,94 +89,18 @@ pub fn judge(accepted: Logbook, found: Logbook, writer: Writer) -> Verdict {
   :hold(if found.final_end_marks > 0 { :old_end_mark } else { :cut_short })
 }
 
-// Wherever a program that keeps its log open and in time order stalls, and whatever it has inserted
-// or changed, what it has written has a line for each station and band that it's going to keep.
-pub proof fn stalling_withdraws_nothing(
-  accepted: Logbook,
-  found: Logbook,
-  writer: Writer,
-  to_come: [Contact],
-) {
-  require writer is :has_open | :may_have_open
-  require is_in_time_order(accepted.contacts), is_in_time_order(found.contacts + to_come)
-  claim if judge(accepted, found, writer) returns verdict {
-    verdict is :hold(_) or every kept in to_come {
-      if accepted.contacts.has(kept) {
-        any written in found.contacts { written.slot == kept.slot }
-      }
-    }
-  }
+pub fn only_adds(accepted: Logbook, found: Logbook) -> Bool {
+  claim result == only_adds_spec(accepted, found)
+
+  size = accepted.contacts.size
+  size <= found.contacts.size and found.contacts[..size] == accepted.contacts
 }
 
-spec fn is_in_time_order(contacts: [Contact]) -> Bool {
-  every later, contact in contacts {
-    every earlier in 0..later { contacts[earlier].time <= contact.time }
-  }
-}
+fn is_just_the_start(accepted: Logbook, found: Logbook) -> Bool {
+  claim result == is_just_the_start_spec(accepted, found)
 
-// Every accepted contact is still there, unchanged and in its place.
-pub spec fn only_adds(accepted: Logbook, found: Logbook) -> Bool {
-  accepted.contacts.size <= found.contacts.size
-    and every at, contact in accepted.contacts { found.contacts[at] == contact }
-}
-
-// The ways that a file looks when it's caught in mid-rewrite: still changing, cut inside a line, or
-// shorter than it was, and either open for writing or without its old ending.
-pub spec fn looks_unfinished(accepted: Logbook, found: Logbook, writer: Writer) -> Bool {
-  is_shorter = found.contacts.size < accepted.contacts.size
-  writer is :active
-    or found.has_partial_line
-    or is_shorter and (writer is not :done or lacks_ending(accepted, found))
-}
-
-// It has no end mark, and it had one before, or is just the start of what it was, or has nothing
-// that could be its old last contact.
-spec fn lacks_ending(accepted: Logbook, found: Logbook) -> Bool {
-  found.final_end_marks == 0
-    and (accepted.final_end_marks > 0
-      or only_adds(found, accepted)
-      or accepted.contacts.last() is some(old_last)
-        and every contact in found.contacts { not changes.could_be(old_last, contact) })
-}
-
-// It ends with a mark, and has more of them than the old version had before its last contact.
-pub spec fn adds_end_mark(accepted: Logbook, found: Logbook) -> Bool {
-  found.final_end_marks > 0
-    and found.inner_end_marks + found.final_end_marks > accepted.inner_end_marks
-}
-
-// A rewrite has stopped short, and the contacts that were logged since don't yet fill the gap.
-pub spec fn is_logged_after_cut(accepted: Logbook, found: Logbook) -> Bool {
-  progress.is_cut_then_logged(accepted.rows(), found.rows())
-    and found.contacts.size < accepted.contacts.size
-    and not adds_end_mark(accepted, found)
-}
-
-// A contact is gone or changed and there's a new unreadable line, and logging hasn't resumed.
-pub spec fn looks_damaged(accepted: Logbook, found: Logbook) -> Bool {
-  (any contact in accepted.contacts { not found.contacts.has(contact) })
-    and gains_bad_line(accepted, found)
-    and not ends_with_new_contact(accepted, found)
-}
-
-spec fn gains_bad_line(accepted: Logbook, found: Logbook) -> Bool {
-  any bad in found.bad_lines {
-    copies(found.bad_lines, bad.text) > copies(accepted.bad_lines, bad.text)
-  }
-}
-
-spec fn copies(lines: [BadLine], text: List<u8>) -> Int { lines.count(line => line.text == text) }
-
-spec fn ends_with_new_contact(accepted: Logbook, found: Logbook) -> Bool {
-  found.contacts.size >= accepted.contacts.size
-    and accepted.contacts.last() is some(old_last)
-    and found.contacts.last() is some(new_last)
-    and new_last.time > old_last.time
-    and not accepted.contacts.has(new_last)
-}
-
-pub fn starts_with(log: Logbook, start: Logbook) -> Bool {
-  start.contacts.size <= log.contacts.size and log.contacts[..start.contacts.size] == start.contacts
+  size = found.contacts.size
+  size <= accepted.contacts.size and accepted.contacts[..size] == found.contacts
 }
 
 // The log is as long as it was, and ends with a new contact that comes after all the old ones. If
@@ -185,7 +114,7 @@ fn has_resumed_logging(accepted: Logbook, found: Logbook, comparison: Comparison
     and (new_last.time > old_last.time
       or reaches_old_end(accepted, found, comparison)
         and has_written_all_since(new_last.time, accepted, found, comparison.fates)
-        and not has_new_bad_line(accepted, found))
+        and not gains_bad_line(accepted, found))
 }
 
 // A line with another call or band may be an inserted contact, unless it's out of time order.
@@ -197,8 +126,8 @@ fn has_written_all_since(time: Moment, accepted: Logbook, found: Logbook, fates:
   }
 }
 
-fn has_new_bad_line(accepted: Logbook, found: Logbook) -> Bool {
-  claim result == gains_bad_line(accepted, found)
+fn gains_bad_line(accepted: Logbook, found: Logbook) -> Bool {
+  claim result == gains_bad_line_spec(accepted, found)
 
   before = count_by_text(accepted.bad_lines)
   after = count_by_text(found.bad_lines)
@@ -214,7 +143,9 @@ fn count_by_text(lines: [BadLine]) -> Map<List<u8>, Int> {
 }
 
 // A program may append after an end mark, and a later rewrite could be cut just after that mark.
-fn has_new_end_mark(accepted: Logbook, found: Logbook) -> Bool {
+fn adds_end_mark(accepted: Logbook, found: Logbook) -> Bool {
+  claim result == adds_end_mark_spec(accepted, found)
+
   found.final_end_marks > 0
     and found.final_end_marks > accepted.inner_end_marks - found.inner_end_marks
 }
