@@ -89,14 +89,16 @@ spec fn lists_needed_stations(needs: [Need], club: Club) -> Bool {
 }
 
 spec fn lists_needed_regions(listed: [Text], club: Club) -> Bool {
-  listed.size == club.needed_regions.count(region => club.rules.can_count(region))
+  listed.size == club.needed_regions.count(region => club.rules.can_count_spec(region))
     and (every region in club.needed_regions {
-      if club.rules.can_count(region) {
+      if club.rules.can_count_spec(region) {
         any name in listed { region.is_named(name) }
       }
     })
     and every name in listed {
-      any region in club.needed_regions { club.rules.can_count(region) and region.is_named(name) }
+      any region in club.needed_regions {
+        club.rules.can_count_spec(region) and region.is_named(name)
+      }
     }
 }
 
@@ -113,7 +115,7 @@ spec fn lists_missing_regions(listed: [Text], club: Club) -> Bool {
 
 spec fn is_missing(region: Multiplier, club: Club) -> Bool {
   club.rules.regions is not none
-    and club.rules.can_count(region)
+    and club.rules.can_count_spec(region)
     and not club.tally.regions.has(region)
 }
 
@@ -133,10 +135,10 @@ fn needed_stations(club: Club) -> List<Need> {
 fn needed_regions(club: Club) -> List<Text> {
   claim lists_needed_regions(result, club)
 
-  prove club.needed_regions.count(region => club.rules.allows(region))
-    == club.needed_regions.count(region => club.rules.can_count(region))
+  prove club.needed_regions.count(region => club.rules.can_count(region))
+    == club.needed_regions.count(region => club.rules.can_count_spec(region))
 
-  region_names(club.needed_regions.filter(region => club.rules.allows(region)))
+  region_names(club.needed_regions.filter(region => club.rules.can_count(region)))
 }
 
 fn missing_regions(club: Club) -> List<Text> {

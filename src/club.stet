@@ -174,8 +174,8 @@ pub proof fn wrong_rules_lose_nothing(club: Club, wrong: Rules) {
 
 // Only a change of rules can hide a need, and a report never sends anyone outside them.
 pub proof fn what_counts_is_within_reach(club: Club) {
-  claim every slot, _ in club.tally.credits { club.rules.lists_band(slot.band) }
-  claim every region in club.tally.regions { club.rules.can_count(region) }
+  claim every slot, _ in club.tally.credits { club.rules.allows_band_spec(slot.band) }
+  claim every region in club.tally.regions { club.rules.can_count_spec(region) }
 }
 
 // The stations to go after under the rules in force, by their short calls. Where several needs are
@@ -202,7 +202,7 @@ pub fn Club.wanted(self) -> Map<Slot, Entry> {
 
 // It's on a listed band and has no credit there, and it's needed again under one of its calls.
 pub spec fn Club.wants(self, station: Slot) -> Bool {
-  @rules.lists_band(station.band)
+  @rules.allows_band_spec(station.band)
     and not @tally.credits.has(station)
     and any slot, _ in @needed { @rules.station(slot) == station }
 }
@@ -216,7 +216,7 @@ pub proof fn stations_go_by_short_calls(club: Club) {
   }
 
   prove every call: Text {
-    club.rules.station_of(club.rules.station_of(call)) == club.rules.station_of(call)
+    club.rules.short_call_spec(club.rules.short_call_spec(call)) == club.rules.short_call_spec(call)
   } by {
     short_calls_stay(club.rules, call)
   }

@@ -1,5 +1,7 @@
 // A contest's own rules: which contacts they exclude, which calls are one station, and what
 // multiplies the score.
+part rules_spec
+
 import bytes { Bytes }
 import ./contact { Band, Contact, Slot }
 
@@ -27,14 +29,6 @@ pub fn Multiplier.name(self) -> Text {
   claim @is_named(result)
 
   if @band is some(band) { "{@region}/{band.label}" } else { @region }
-}
-
-pub spec fn Multiplier.is_named(self, name: Text) -> Bool {
-  if @band is some(band) {
-    name.bytes == @region.bytes + ['/'] + band.label.bytes
-  } else {
-    name == @region
-  }
 }
 
 pub table Exclusion | message: Str {
@@ -65,14 +59,14 @@ pub fn Rules.as_counted(self, contact: Contact) -> Contact {
 }
 
 pub fn Rules.station(self, slot: Slot) -> Slot {
-  claim result.call == @station_of(slot.call) and result.band == slot.band
+  claim result.call == @short_call_spec(slot.call) and result.band == slot.band
 
   Slot { call: @short_call(slot.call), band: slot.band }
 }
 
 // The call without its listed endings, which come off while what's left has a letter and a digit.
 fn Rules.short_call(self, call: Str) -> Str {
-  claim result == @station_of(call)
+  claim result == @short_call_spec(call)
 
   if @suffixes.is_empty() { return call }
 
@@ -99,14 +93,14 @@ pub fn Rules.multiplier(self, contact: Contact) -> Multiplier {
 // Every listed region, which under per-band is paired with each listed band.
 pub fn Rules.listed_multipliers(self) -> Set<Multiplier> {
   claim every each: Multiplier {
-    result.has(each) == (@regions is not none and @can_count(each))
+    result.has(each) == (@regions is not none and @can_count_spec(each))
   }
 
   var listed = Set<Multiplier>()
   regions = @regions else return listed
   for region in regions {
     invariant every each: Multiplier {
-      listed.has(each) == (@can_count(each) and not _rest.has(each.region))
+      listed.has(each) == (@can_count_spec(each) and not _rest.has(each.region))
     }
 
     listed.extend(@multipliers_of(region))
@@ -117,8 +111,8 @@ pub fn Rules.listed_multipliers(self) -> Set<Multiplier> {
 
 fn Rules.multipliers_of(self, region: Text) -> List<Multiplier> {
   claim every each: Multiplier {
-    if @lists_region(region) {
-      result.has(each) == (each.region == region and @can_count(each))
+    if @allows_region_spec(region) {
+      result.has(each) == (each.region == region and @can_count_spec(each))
     }
   }
 
@@ -127,8 +121,8 @@ fn Rules.multipliers_of(self, region: Text) -> List<Multiplier> {
 }
 
 // Whether some contact could earn it under these rules.
-pub fn Rules.allows(self, multiplier: Multiplier) -> Bool {
-  claim result == @can_count(multiplier)
+pub fn Rules.can_count(self, multiplier: Multiplier) -> Bool {
+  claim result == @can_count_spec(multiplier)
 
   @allows_region(multiplier.region) and match multiplier.band {
     some(band) => @is_per_band and @allows_band(band)
@@ -136,62 +130,14 @@ pub fn Rules.allows(self, multiplier: Multiplier) -> Bool {
   }
 }
 
-pub fn Rules.allows_band(self, band: Band) -> Bool { @bands?.has(band) else true }
-fn Rules.allows_region(self, region: Text) -> Bool { @regions?.has(region) else true }
+pub fn Rules.allows_band(self, band: Band) -> Bool {
+  claim result == @allows_band_spec(band)
 
-// The contact is within the hours, with both end minutes, and its band and region are listed.
-pub spec fn Rules.admits(self, contact: Contact) -> Bool {
-  (if @from is some(from) { from <= contact.time })
-    and (if @to is some(to) { contact.time <= to })
-    and @lists_band(contact.slot.band)
-    and @lists_region(contact.region)
+  @bands?.has(band) else true
 }
 
-// A call that ends with a slash and a listed suffix is the same station as the call without them,
-// if that has a letter and a digit.
-pub spec fn Rules.station_of(self, call: Str) -> Str {
-  claim result.size <= call.size
+fn Rules.allows_region(self, region: Text) -> Bool {
+  claim result == @allows_region_spec(region)
 
-  (rest, some(ending)) = call.cut_last('/') else return call
-  if @suffixes.has(ending) and has_letter_and_digit(rest) { @station_of(rest) } else { call }
-}
-
-// Adding a listed ending to a call never makes another station.
-pub proof fn ending_keeps_station(rules: Rules, call: Str, suffix: Str, signed: Str) {
-  require has_letter_and_digit(call), rules.suffixes.has(suffix), not suffix.has('/')
-  require signed.bytes == call.bytes + ['/'] + suffix.bytes
-  claim rules.station_of(signed) == rules.station_of(call)
-}
-
-// A short call can't be shortened again.
-pub proof fn short_calls_stay(rules: Rules, call: Str) {
-  claim rules.station_of(rules.station_of(call)) == rules.station_of(call)
-}
-
-// Two sets can be equal and in different orders.
-pub proof fn same_station(a: Rules, b: Rules, call: Str) {
-  require a.suffixes == b.suffixes
-  claim a.station_of(call) == b.station_of(call)
-}
-
-spec fn has_letter_and_digit(call: Str) -> Bool {
-  (any byte in call.bytes { byte.is_letter() }) and any byte in call.bytes { byte.is_digit() }
-}
-
-// Its region is listed. It has a listed band under per-band, and otherwise no band.
-pub spec fn Rules.can_count(self, multiplier: Multiplier) -> Bool {
-  @lists_region(multiplier.region)
-    and if multiplier.band is some(band) {
-      @is_per_band and @lists_band(band)
-    } else {
-      not @is_per_band
-    }
-}
-
-pub spec fn Rules.lists_band(self, band: Band) -> Bool {
-  if @bands is some(bands) { bands.has(band) }
-}
-
-spec fn Rules.lists_region(self, region: Text) -> Bool {
-  if @regions is some(regions) { regions.has(region) }
+  @regions?.has(region) else true
 }

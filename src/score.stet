@@ -99,7 +99,7 @@ pub proof fn one_credit_for_each_station(logs: Logs, rules: Rules, credits: Map<
     every other_slot, other in credits {
       a = logs[credit.log].contacts[credit.position].slot
       b = logs[other.log].contacts[other.position].slot
-      if a.band == b.band and rules.station_of(a.call) == rules.station_of(b.call) {
+      if a.band == b.band and rules.short_call_spec(a.call) == rules.short_call_spec(b.call) {
         slot == other_slot
       }
     }
