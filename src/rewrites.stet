@@ -5,7 +5,7 @@
 // end.
 part rewrites_spec
 
-import ./changes { Comparison, Fate }
+import ./changes { Comparison }
 import ./contact { Contact }
 import ./logbook { BadLine, Logbook }
 import ./progress { is_cut_rewrite }
@@ -52,41 +52,126 @@ pub fn judge(accepted: Logbook, found: Logbook, writer: Writer) -> Verdict {
   }
 
   if only_adds(accepted, found) { return :append }
+
+  // Nothing in a file is believed until it has settled and ends with a whole line.
   if writer is :active { return :hold(:unsettled) }
   if found.has_partial_line { return :hold(:partial_line) }
 
+  // These are README.md's three ways to accept an edit, and any one is enough.
+  revision = Revision.new(accepted, found)
+  doubt = revision.doubt(writer)
+  is_finished = revision.has_resumed_logging()
+    or doubt is none and adds_end_mark(accepted, found)
+    or doubt is none and revision.is_as_complete_as_before()
+  if is_finished { :rewrite } else { :hold(doubt else why_incomplete(found)) }
+}
+
+// A new version of a log, set against the accepted one.
+type Revision {
+  accepted: read Logbook,
+  found: read Logbook,
+  comparison: Comparison,
+  may_be_cut: Bool,  // it could be the start of a rewrite that has yet to write an old contact
+}
+
+fn Revision.new(accepted: Logbook, found: Logbook) -> Revision {
+  comparison = changes.compare(accepted.contacts, found.contacts)
+
   // A new contact can look like a correction of the old last one, so it isn't believed in a log
   // that's shorter than it was.
-  comparison = changes.compare(accepted.contacts, found.contacts)
   may_be_cut = if found.contacts.size < accepted.contacts.size {
     progress.may_be_cut_then_logged(accepted.rows(), found.rows())
   } else {
     progress.may_be_cut(accepted.rows(), found.rows())
   }
 
-  // Some programs never close their log, so this is the only sign that they'll ever give.
-  if not may_be_cut and has_resumed_logging(accepted, found, comparison) { return :rewrite }
+  Revision { accepted, found, comparison, may_be_cut }
+}
 
-  // Even an end mark may be left over from the old version, if that's being overwritten in place.
-  if writer is :has_open { return :hold(:still_open) }
-  if writer is :may_have_open { return :hold(:maybe_open) }
-
-  // What looks like a correction may be another contact, beside the line that was broken.
-  if comparison.fates.any(fate => fate is not :kept(_)) and gains_bad_line(accepted, found) {
-    return :hold(:damaged)
+// A reason not to trust the way that the file ends.
+fn Revision.doubt(self, writer: Writer) -> Hold? {
+  match writer {
+    // Even an end mark may be left over from the old version, if that's being overwritten in place.
+    :has_open => :still_open
+    :may_have_open => :maybe_open
+    :active => :unsettled
+    :done => if @is_damaged() { :damaged } else { none }
   }
+}
 
-  if adds_end_mark(accepted, found) { return :rewrite }
+// What looks like a correction may be another contact, beside the line that was broken.
+fn Revision.is_damaged(self) -> Bool {
+  @comparison.fates.any(fate => fate is not :kept(_)) and gains_bad_line(@accepted, @found)
+}
 
-  // A log that ended with a mark is expected to do so again.
-  if (accepted.final_end_marks == 0 or found.final_end_marks > 0)
-      and not is_just_the_start(accepted, found)
-      and not may_be_cut
-      and (reaches_old_end(accepted, found, comparison) or has_every_contact(accepted, found)) {
-    return :rewrite
+fn why_incomplete(found: Logbook) -> Hold {
+  if found.final_end_marks > 0 { :old_end_mark } else { :cut_short }
+}
+
+// The log is as long as it was, and ends with a new contact that comes after all the old ones. If
+// it's no later than the old last one, it may have been inserted, or that one's time may be wrong.
+//
+// Some programs never close their log, so this is the only sign that they'll ever give.
+fn Revision.has_resumed_logging(self) -> Bool {
+  old_last = @accepted.contacts.last() else return false
+  new_last = @found.contacts.last() else return false
+  ends_with_addition = @comparison.added.last() == @found.contacts.size - 1
+  not @may_be_cut
+    and @found.contacts.size >= @accepted.contacts.size
+    and ends_with_addition
+    and not @accepted.contacts.has(new_last)
+    and (new_last.time > old_last.time
+      or @reaches_old_end()
+        and @has_written_all_since(new_last.time)
+        and not gains_bad_line(@accepted, @found))
+}
+
+// A program may append after an end mark, and a later rewrite could be cut just after that mark.
+fn adds_end_mark(accepted: Logbook, found: Logbook) -> Bool {
+  claim result == adds_end_mark_spec(accepted, found)
+
+  found.final_end_marks > 0
+    and found.final_end_marks > accepted.inner_end_marks - found.inner_end_marks
+}
+
+// It goes on to where the accepted version ended, or has all of that version's contacts anyway.
+fn Revision.is_as_complete_as_before(self) -> Bool {
+  keeps_end_mark = @accepted.final_end_marks == 0 or @found.final_end_marks > 0
+  may_stop_short = @may_be_cut or is_just_the_start(@accepted, @found)
+  keeps_end_mark
+    and not may_stop_short
+    and (@reaches_old_end() or has_every_contact(@accepted, @found))
+}
+
+// A file is written from front to back, so it's whole if it gets to the old last contact, or to
+// that contact's correction. But if lines have moved, a missing one may just not be written yet.
+fn Revision.reaches_old_end(self) -> Bool {
+  fates = @comparison.fates
+  kept = fates.filter_map(fate => if fate is :kept(at) { at } else { none })
+  if fates.has(:removed) and not kept.is_sorted() { return false }
+
+  last_kept = kept.max() else -1
+  match fates.last() {
+    some(:kept(_)) => true
+    some(:corrected(at)) => at > last_kept and not @moves_before_gap(@found.contacts[at])
+    some(:removed) | none => false
   }
+}
 
-  :hold(if found.final_end_marks > 0 { :old_end_mark } else { :cut_short })
+// A program that sorts by time would write this correction before a contact that's now missing.
+fn Revision.moves_before_gap(self, correction: Contact) -> Bool {
+  any index, fate in @comparison.fates {
+    fate is :removed and correction.time < @accepted.contacts[index].time
+  }
+}
+
+// A line with another call or band may be an inserted contact, unless it's out of time order.
+fn Revision.has_written_all_since(self, time: Moment) -> Bool {
+  every index, was in @accepted.contacts {
+    was.time < time
+      or @comparison.fates[index] is :kept(at) | :corrected(at)
+        and (@found.contacts[at].slot == was.slot or @found.contacts[at].time > time)
+  }
 }
 
 pub fn only_adds(accepted: Logbook, found: Logbook) -> Bool {
@@ -101,29 +186,6 @@ fn is_just_the_start(accepted: Logbook, found: Logbook) -> Bool {
 
   size = found.contacts.size
   size <= accepted.contacts.size and accepted.contacts[..size] == found.contacts
-}
-
-// The log is as long as it was, and ends with a new contact that comes after all the old ones. If
-// it's no later than the old last one, it may have been inserted, or that one's time may be wrong.
-fn has_resumed_logging(accepted: Logbook, found: Logbook, comparison: Comparison) -> Bool {
-  old_last = accepted.contacts.last() else return false
-  new_last = found.contacts.last() else return false
-  found.contacts.size >= accepted.contacts.size
-    and comparison.added.last() == found.contacts.size - 1
-    and not accepted.contacts.has(new_last)
-    and (new_last.time > old_last.time
-      or reaches_old_end(accepted, found, comparison)
-        and has_written_all_since(new_last.time, accepted, found, comparison.fates)
-        and not gains_bad_line(accepted, found))
-}
-
-// A line with another call or band may be an inserted contact, unless it's out of time order.
-fn has_written_all_since(time: Moment, accepted: Logbook, found: Logbook, fates: [Fate]) -> Bool {
-  every index, was in accepted.contacts {
-    was.time < time
-      or fates[index] is :kept(at) | :corrected(at)
-        and (found.contacts[at].slot == was.slot or found.contacts[at].time > time)
-  }
 }
 
 fn gains_bad_line(accepted: Logbook, found: Logbook) -> Bool {
@@ -142,40 +204,9 @@ fn count_by_text(lines: [BadLine]) -> Map<List<u8>, Int> {
   counts
 }
 
-// A program may append after an end mark, and a later rewrite could be cut just after that mark.
-fn adds_end_mark(accepted: Logbook, found: Logbook) -> Bool {
-  claim result == adds_end_mark_spec(accepted, found)
-
-  found.final_end_marks > 0
-    and found.final_end_marks > accepted.inner_end_marks - found.inner_end_marks
-}
-
-// A file is written from front to back, so it's whole if it gets to the old last contact, or to
-// that contact's correction. But if lines have moved, a missing one may just not be written yet.
-fn reaches_old_end(accepted: Logbook, found: Logbook, comparison: Comparison) -> Bool {
-  fates = comparison.fates
-  kept = fates.filter_map(fate => if fate is :kept(at) { at } else { none })
-  if fates.has(:removed) and not kept.is_sorted() { return false }
-
-  last_kept = kept.max() else -1
-  match fates.last() {
-    some(:kept(_)) => true
-    some(:corrected(at)) =>
-      at > last_kept and not moves_before_gap(accepted, fates, found.contacts[at])
-    some(:removed) | none => false
-  }
-}
-
 // Copies of a doubled line can't be told apart, so an edit to one can look like a reordering.
 fn has_every_contact(accepted: Logbook, found: Logbook) -> Bool {
   claim result == every contact in accepted.contacts { found.contacts.has(contact) }
 
   Set.of(found.contacts).has_all(Set.of(accepted.contacts))
-}
-
-// A program that sorts by time would write this correction before a contact that's now missing.
-fn moves_before_gap(accepted: Logbook, fates: [Fate], correction: Contact) -> Bool {
-  any index, fate in fates {
-    fate is :removed and correction.time < accepted.contacts[index].time
-  }
 }
