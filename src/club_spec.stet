@@ -1,0 +1,98 @@
+// The terms that the claims about the club use, and its lemmas. None of this runs.
+part of club
+
+// The last tally that has counted.
+pub spec fn Club.counted(self) -> Tally { @before_batch else @tally }
+
+// It's on a listed band and has no credit there, and it's needed again under one of its calls.
+pub spec fn Club.wants(self, station: Slot) -> Bool {
+  @rules.allows_band_spec(station.band)
+    and not @tally.credits.has(station)
+    and any slot, _ in @needed { @rules.station(slot) == station }
+}
+
+// Nothing more has counted, and the needs are as they were.
+pub spec fn Club.has_same_past(self, earlier: Club) -> Bool {
+  identical(@counted(), earlier.counted())
+    and identical(@needed, earlier.needed)
+    and identical(@needed_regions, earlier.needed_regions)
+}
+
+// Whatever has ever counted still counts, or is kept as needed again. Nothing else is kept.
+spec fn Club.remembers(self, earlier: Club) -> Bool {
+  (every slot: Slot {
+    @has_known(slot) == (earlier.has_known(slot) or @tally.credits.has(slot))
+  })
+    and every region: Multiplier {
+      @has_known_region(region) == (earlier.has_known_region(region) or @tally.regions.has(region))
+    }
+}
+
+spec fn Club.has_known(self, slot: Slot) -> Bool {
+  @counted().credits.has(slot) or @needed.has(slot)
+}
+
+spec fn Club.has_known_region(self, region: Multiplier) -> Bool {
+  @counted().regions.has(region) or @needed_regions.has(region)
+}
+
+// Striking out or excluding a contact costs the club nothing that another contact could be credited
+// for.
+pub proof fn nothing_worked_is_needed(club: Club) {
+  require club.before_batch is none
+  claim every _, log in club.logs {
+    every contact in log.contacts {
+      contact.is_struck
+        or not club.rules.admits(contact)
+        or club.tally.credits.has(club.rules.station(contact.slot))
+          and not club.needed.has(club.rules.station(contact.slot))
+    }
+  }
+}
+
+// Only a change of rules can hide a need, and a report never sends anyone outside them.
+pub proof fn what_counts_is_within_reach(club: Club) {
+  claim every slot, _ in club.tally.credits { club.rules.allows_band_spec(slot.band) }
+  claim every region in club.tally.regions { club.rules.can_count_spec(region) }
+}
+
+// A lost credit is wanted by the name that it had, and nobody is sent after a call that could
+// never have a credit of its own.
+pub proof fn stations_go_by_short_calls(club: Club) {
+  claim every slot, _ in club.tally.credits { club.rules.station(slot) == slot }
+  claim every slot: Slot {
+    if club.wants(slot) { club.rules.station(slot) == slot }
+  }
+
+  prove every call: Text {
+    club.rules.short_call_spec(club.rules.short_call_spec(call)) == club.rules.short_call_spec(call)
+  } by {
+    short_calls_stay(club.rules, call)
+  }
+}
+
+// Going back from the wrong rules gives the same logs, credits and regions, and every old need.
+pub proof fn wrong_rules_lose_nothing(club: Club, wrong: Rules) {
+  require club.before_batch is none
+  claim if club.under(wrong).under(club.rules) returns back {
+    back.logs == club.logs
+      and back.tally == club.tally
+      and (every slot, _ in club.needed { back.needed.has(slot) })
+      and (every station: Slot {
+        if club.wants(station) { back.wants(station) }
+      })
+      and every region in club.needed_regions { back.needed_regions.has(region) }
+  }
+
+  back = club.under(wrong).under(club.rules)
+  score.one_tally(club.logs, club.rules, club.tally, back.logs, back.rules, back.tally)
+}
+
+// A proof can only call what edits nothing.
+fn Club.under(take self, rules: Rules) -> Club {
+  var club = self
+  var reports = List<Report>()
+  club.change_rules(rules)
+  club.end_batch(edit reports)
+  club
+}
