@@ -72,15 +72,15 @@ spec fn is_list_of(listed: [Text], regions: Set<Multiplier>) -> Bool {
 }
 
 spec fn lists_needed_stations(needs: [Need], club: Club) -> Bool {
-  needs.size == club.wanted().size
+  needs.size == club.shown_needs().size
     and (every station: Slot {
-      if club.wants(station) {
+      if club.shows_need_for(station) {
         any listed in needs { listed.names(station) }
       }
     })
     and every listed in needs {
-      any slot, lost in club.needed {
-        club.wants(club.rules.station(slot))
+      any slot, lost in club.kept_needs {
+        club.shows_need_for(club.rules.station(slot))
           and listed.names(club.rules.station(slot))
           and listed.region == lost.contact.region
           and listed.was_in == lost.log
@@ -89,14 +89,14 @@ spec fn lists_needed_stations(needs: [Need], club: Club) -> Bool {
 }
 
 spec fn lists_needed_regions(listed: [Text], club: Club) -> Bool {
-  listed.size == club.needed_regions.count(region => club.rules.can_count_spec(region))
-    and (every region in club.needed_regions {
+  listed.size == club.kept_region_needs.count(region => club.rules.can_count_spec(region))
+    and (every region in club.kept_region_needs {
       if club.rules.can_count_spec(region) {
         any name in listed { region.is_named(name) }
       }
     })
     and every name in listed {
-      any region in club.needed_regions {
+      any region in club.kept_region_needs {
         club.rules.can_count_spec(region) and region.is_named(name)
       }
     }
@@ -129,16 +129,16 @@ pub proof fn needs_are_unambiguous(listed: Need, a: Slot, b: Slot) {
 fn needed_stations(club: Club) -> List<Need> {
   claim lists_needed_stations(result, club)
 
-  by_call(club.wanted()).map(lost => need(lost))
+  by_call(club.shown_needs()).map(lost => need(lost))
 }
 
 fn needed_regions(club: Club) -> List<Text> {
   claim lists_needed_regions(result, club)
 
-  prove club.needed_regions.count(region => club.rules.can_count(region))
-    == club.needed_regions.count(region => club.rules.can_count_spec(region))
+  prove club.kept_region_needs.count(region => club.rules.can_count(region))
+    == club.kept_region_needs.count(region => club.rules.can_count_spec(region))
 
-  region_names(club.needed_regions.filter(region => club.rules.can_count(region)))
+  region_names(club.kept_region_needs.filter(region => club.rules.can_count(region)))
 }
 
 fn missing_regions(club: Club) -> List<Text> {

@@ -22,26 +22,26 @@ pub type Club {
   pub readonly logs: Logs,
   pub readonly rules: Rules,
   pub readonly tally: Tally,
-  pub readonly needed: Map<Slot, Entry>,  // in order of loss, with the last credited contact
-  pub readonly needed_regions: Set<Multiplier>,
+  pub readonly kept_needs: Map<Slot, Entry>,  // in order of loss, with the last credited contact
+  pub readonly kept_region_needs: Set<Multiplier>,
   pub readonly before_batch: Tally? = none,  // none between batches
 }
   // The tally is never out of date.
   claim score.is_count_of(@tally, @logs, @rules)
 
   // Nobody is sent after a station or a region that still counts.
-  claim every slot, _ in @needed { not @counted().credits.has(slot) }
-  claim every region in @needed_regions { not @counted().regions.has(region) }
+  claim every slot, _ in @kept_needs { not @counted().credits.has(slot) }
+  claim every region in @kept_region_needs { not @counted().regions.has(region) }
 
   // The board names a need by its contact.
-  claim every slot, lost in @needed { lost.contact.slot == slot }
+  claim every slot, lost in @kept_needs { lost.contact.slot == slot }
   claim every slot, credit in @counted().credits { credit.contact.slot == slot }
 
 pub type Outcome = unchanged | accepted(Report) | held(Hold)
 
 pub fn Club.new(take logs: Logs, take rules: Rules = Rules {}) -> Club {
   tally = score.count(logs, rules)
-  Club { logs, rules, tally, needed: Map(), needed_regions: Set() }
+  Club { logs, rules, tally, kept_needs: Map(), kept_region_needs: Set() }
 }
 
 // This is the only way that a contact is added, changed or withdrawn.
@@ -140,7 +140,7 @@ pub fn Club.end_batch(edit self, edit reports: List<Report>) {
   }
 
   before = @before_batch.take() else return
-  update_needs(edit @needed, edit @needed_regions, before, @tally)
+  update_needs(edit @kept_needs, edit @kept_region_needs, before, @tally)
   for edit report in reports { report.keep_needs_between(before, @tally) }
 }
 
@@ -175,22 +175,22 @@ fn update_needs(
 
 // The stations to go after under the rules in force, by their short calls. Where several needs are
 // for one station, it has the contact that was lost last.
-pub fn Club.wanted(self) -> Map<Slot, Entry> {
-  claim every station: Slot { result.has(station) == @wants(station) }
-  claim every station, shown in result {
-    shown.contact.slot == station and any slot, lost in @needed {
+pub fn Club.shown_needs(self) -> Map<Slot, Entry> {
+  claim every station: Slot { result.has(station) == @shows_need_for(station) }
+  claim every station, need in result {
+    need.contact.slot == station and any slot, lost in @kept_needs {
       @rules.station(slot) == station
-        and shown.contact.region == lost.contact.region
-        and shown.log == lost.log
+        and need.contact.region == lost.contact.region
+        and need.log == lost.log
     }
   }
 
-  var wanted = Map<Slot, Entry>()
-  for slot, lost in @needed {
+  var shown = Map<Slot, Entry>()
+  for slot, lost in @kept_needs {
     station = @rules.station(slot)
     if not @rules.allows_band(slot.band) or @tally.credits.has(station) { continue }
-    wanted[station] = Entry { ..lost, contact: Contact { ..lost.contact, slot: station } }
+    shown[station] = Entry { ..lost, contact: Contact { ..lost.contact, slot: station } }
   }
 
-  wanted
+  shown
 }

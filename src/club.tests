@@ -21,7 +21,7 @@ fn Club.give_log(edit self, name: Str, log: Logbook) -> Outcome {
 }
 
 fn Club.give(edit self, name: Str, lines: [Str]) -> Outcome { @give_log(name, log_of(lines)) }
-fn Club.needs(self) -> List<Text> { @needed.map((slot, _) => slot.describe()).sorted() }
+fn Club.kept_stations(self) -> List<Text> { @kept_needs.map((slot, _) => slot.describe()).sorted() }
 
 test "credit passes down the line, and then the station is needed again until it's worked" {
   var club = Club.new(Map())
@@ -30,13 +30,15 @@ test "credit passes down the line, and then the station is needed again until it
 
   expect club.give("ann", ["X 1200 20 K1A MA"]) is :accepted(_)
   expect club.tally.credits.values().map(credit => credit.log) == ["bob"]
-  expect club.needs().is_empty() and club.needed_regions.map(region => region.name()) == ["MA"]
+  expect club.kept_stations().is_empty()
+    and club.kept_region_needs.map(region => region.name()) == ["MA"]
 
   expect club.give("bob", [end]) is :accepted(_)
-  expect club.needs() == ["K1A on 20m"] and club.tally.score() == 0
+  expect club.kept_stations() == ["K1A on 20m"] and club.tally.score() == 0
 
   expect club.give("cy", ["1300 20 K1A MA"]) is :accepted(_)
-  expect club.needs().is_empty() and club.needed_regions.map(region => region.name()) == ["ME"]
+  expect club.kept_stations().is_empty()
+    and club.kept_region_needs.map(region => region.name()) == ["ME"]
 }
 
 test "a held version changes nothing, and neither does the same one again" {
@@ -59,7 +61,7 @@ test "after any finished rewrites, the score and the needs match a plain model" 
     saved = bytes.try_decode<Saved>(bytes.encode(club.to_saved())) else panic("it reads back")
     club = Club.restore(saved) else panic("it can be restored")
     expect club.tally.score() == model.score()
-    expect club.needs() == model.needs().filter(need => not need.starts_with("region "))
+    expect club.kept_stations() == model.needs().filter(need => not need.starts_with("region "))
   }
 }
 
@@ -85,18 +87,18 @@ fn Club.restart(edit self, rules: Str) {
   @finish()
 }
 
-fn Club.shown_needs(self) -> List<Text> { needs_on(Board.new(self, [])) }
+fn Club.needs_on_board(self) -> List<Text> { needs_on(Board.new(self, [])) }
 
 test "what new rules exclude is needed again, unless it's out of their reach" {
   var club = Club.new(Map())
   _ = club.give("ann", ["1200 20 K1A MA", "1201 20 K2A NU", "1202 40 K3A NY"])
   club.restart("bands 20m\nregions MA NY")
-  expect club.shown_needs() == ["K2A on 20m", "region NY"]
+  expect club.needs_on_board() == ["K2A on 20m", "region NY"]
   club.restart("from 2027-01-10 0000")
-  expect club.shown_needs()
+  expect club.needs_on_board()
     == ["K1A on 20m", "K2A on 20m", "K3A on 40m", "region MA", "region NU", "region NY"]
   club.restart("")
-  expect club.shown_needs().is_empty() and club.tally.score() == 9
+  expect club.needs_on_board().is_empty() and club.tally.score() == 9
 }
 
 test "a need that's hidden shows again when the rules allow it" {
@@ -104,16 +106,16 @@ test "a need that's hidden shows again when the rules allow it" {
   var club = Club.new(Map(), rules_file.parse(per_band))
   _ = club.give("ann", ["1200 20 K1A NY", "1201 40 K1A NY"])
   _ = club.give("ann", ["X 1200 20 K1A NY", "1201 40 K1A NY"])
-  expect club.shown_needs() == ["K1A on 20m", "region NY/20m"]
+  expect club.needs_on_board() == ["K1A on 20m", "region NY/20m"]
 
   club.restart("bands 40m\nmultiply per-band")
-  expect club.shown_needs().is_empty()
+  expect club.needs_on_board().is_empty()
   club.restart("")
-  expect club.shown_needs() == ["K1A on 20m"]
+  expect club.needs_on_board() == ["K1A on 20m"]
   _ = club.give("ann", ["X 1200 20 K1A NY", "X 1201 40 K1A NY"])
-  expect club.shown_needs() == ["K1A on 40m", "K1A on 20m", "region NY"]
+  expect club.needs_on_board() == ["K1A on 40m", "K1A on 20m", "region NY"]
   club.restart(per_band)
-  expect club.shown_needs() == ["K1A on 40m", "K1A on 20m", "region NY/20m", "region NY/40m"]
+  expect club.needs_on_board() == ["K1A on 40m", "K1A on 20m", "region NY/20m", "region NY/40m"]
 }
 
 test "the loss of an excluded contact is held like any other" {
@@ -126,9 +128,9 @@ test "a station that still counts isn't needed when its suffix is listed" {
   var club = Club.new(Map())
   _ = club.give("ann", ["1200 20 K1A/P MA", "1201 20 K2A MA", "1202 20 K2A/P MA"])
   club.restart("suffixes P")
-  expect club.tally.score() == 2 and club.shown_needs().is_empty()
+  expect club.tally.score() == 2 and club.needs_on_board().is_empty()
   _ = club.give("ann", ["X 1200 20 K1A/P MA", "1201 20 K2A MA", "1202 20 K2A/P MA"])
-  expect club.shown_needs() == ["K1A on 20m"]
+  expect club.needs_on_board() == ["K1A on 20m"]
 }
 
 test "needs for one station are shown as one, by the last that was lost, and none is forgotten" {
@@ -143,18 +145,18 @@ test "needs for one station are shown as one, by the last that was lost, and non
     == [board.Need { call: "K1A", band: "20m", region: "R{last}", was_in: "op{last}" }]
 
   _ = club.give("cy", ["1300 20 K1A/M R0"])
-  expect club.shown_needs() == ["region R1", "region R2"]
+  expect club.needs_on_board() == ["region R1", "region R2"]
   club.restart("")
-  expect club.shown_needs() == ["K1A on 20m", "K1A/P on 20m", "region R1", "region R2"]
+  expect club.needs_on_board() == ["K1A on 20m", "K1A/P on 20m", "region R1", "region R2"]
 }
 
 test "a short call that has counted is needed again once its suffix isn't listed" {
   var club = Club.new(Map(), rules_file.parse("suffixes P"))
   _ = club.give("ann", ["1200 20 K1A/P MA"])
   club.restart("")
-  expect club.tally.score() == 1 and club.shown_needs() == ["K1A on 20m"]
+  expect club.tally.score() == 1 and club.needs_on_board() == ["K1A on 20m"]
   club.restart("suffixes P")
-  expect club.shown_needs().is_empty()
+  expect club.needs_on_board().is_empty()
 }
 
 test "suffixes have no say in what's held" {
@@ -183,7 +185,7 @@ test "through any edits and changes of rules, the needs shown match a plain mode
 
     _ = model.accept()
     expect club.tally.score() == model.score()
-    expect club.shown_needs().sorted() == model.needs()
+    expect club.needs_on_board().sorted() == model.needs()
   }
 }
 
@@ -204,7 +206,7 @@ test "logs that are rewritten together make needs of just what counted before an
     model.logs = copy logs[..]
     lost = model.accept()
     expect Set.of(needs_printed(reports.map(report => report.to_text()).join(""))) == lost
-    expect club.shown_needs().sorted() == model.needs()
+    expect club.needs_on_board().sorted() == model.needs()
   }
 }
 
@@ -214,6 +216,6 @@ test "a need shows the contact that counted, and not one that the credit passed 
   _ = club.give("bob", ["1201 20 K1A ME"])
   for name in ["ann", "bob"] { _ = club.offer(name, log_of([end]), :done) }
   club.finish()
-  expect club.needed.values().map(lost => lost.log) == ["ann"]
-  expect club.shown_needs() == ["K1A on 20m", "region MA"]
+  expect club.kept_needs.values().map(lost => lost.log) == ["ann"]
+  expect club.needs_on_board() == ["K1A on 20m", "region MA"]
 }

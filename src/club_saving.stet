@@ -2,7 +2,7 @@
 part of club
 
 // The tally isn't saved, since it's counted again from the logs. The rules are, so that a restart
-// under others can tell what used to count.
+// under others can tell what used to count. These fields' names are part of the file's format.
 pub data Saved {
   logs: Logs,
   needed: Map<Slot, Entry>,
@@ -16,7 +16,7 @@ pub fn Club.to_saved(self) -> Saved {
   proved require @before_batch is none
   claim @matches(result)
 
-  Saved { logs: @logs, needed: @needed, needed_regions: @needed_regions, rules: @rules }
+  Saved { logs: @logs, needed: @kept_needs, needed_regions: @kept_region_needs, rules: @rules }
 }
 
 // Returns none if the needs contradict the logs, as they never do in what we saved.
@@ -30,15 +30,15 @@ pub fn Club.restore(take saved: Saved) -> Club? {
   }
 
   if needed_regions.any(region => tally.regions.has(region)) { return none }
-  Club { logs, rules, tally, needed, needed_regions }
+  Club { logs, rules, tally, kept_needs: needed, kept_region_needs: needed_regions }
 }
 
 pub spec fn Club.matches(self, saved: Saved) -> Bool {
   @before_batch is none
     and @logs == saved.logs
     and @rules == saved.rules
-    and @needed == saved.needed
-    and @needed_regions == saved.needed_regions
+    and @kept_needs == saved.needed
+    and @kept_region_needs == saved.needed_regions
 }
 
 pub proof fn saved_reads_back(club: Club) {
@@ -55,8 +55,8 @@ pub proof fn restart_changes_nothing(club: Club, saved: Saved) {
   claim Club.restore(saved) is some(restored)
     and restored.logs == club.logs
     and restored.rules == club.rules
-    and restored.needed == club.needed
-    and restored.needed_regions == club.needed_regions
+    and restored.kept_needs == club.kept_needs
+    and restored.kept_region_needs == club.kept_region_needs
     and restored.tally == club.tally
 
   score.one_tally(

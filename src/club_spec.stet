@@ -5,17 +5,17 @@ part of club
 pub spec fn Club.counted(self) -> Tally { @before_batch else @tally }
 
 // It's on a listed band and has no credit there, and it's needed again under one of its calls.
-pub spec fn Club.wants(self, station: Slot) -> Bool {
+pub spec fn Club.shows_need_for(self, station: Slot) -> Bool {
   @rules.allows_band_spec(station.band)
     and not @tally.credits.has(station)
-    and any slot, _ in @needed { @rules.station(slot) == station }
+    and any slot, _ in @kept_needs { @rules.station(slot) == station }
 }
 
 // Nothing more has counted, and the needs are as they were.
 pub spec fn Club.has_same_past(self, earlier: Club) -> Bool {
   identical(@counted(), earlier.counted())
-    and identical(@needed, earlier.needed)
-    and identical(@needed_regions, earlier.needed_regions)
+    and identical(@kept_needs, earlier.kept_needs)
+    and identical(@kept_region_needs, earlier.kept_region_needs)
 }
 
 // Whatever has ever counted still counts, or is kept as needed again. Nothing else is kept.
@@ -29,11 +29,11 @@ spec fn Club.remembers(self, earlier: Club) -> Bool {
 }
 
 spec fn Club.has_known(self, slot: Slot) -> Bool {
-  @counted().credits.has(slot) or @needed.has(slot)
+  @counted().credits.has(slot) or @kept_needs.has(slot)
 }
 
 spec fn Club.has_known_region(self, region: Multiplier) -> Bool {
-  @counted().regions.has(region) or @needed_regions.has(region)
+  @counted().regions.has(region) or @kept_region_needs.has(region)
 }
 
 // Striking out or excluding a contact costs the club nothing that another contact could be credited
@@ -45,7 +45,7 @@ pub proof fn nothing_worked_is_needed(club: Club) {
       contact.is_struck
         or not club.rules.admits(contact)
         or club.tally.credits.has(club.rules.station(contact.slot))
-          and not club.needed.has(club.rules.station(contact.slot))
+          and not club.kept_needs.has(club.rules.station(contact.slot))
     }
   }
 }
@@ -56,12 +56,12 @@ pub proof fn what_counts_is_within_reach(club: Club) {
   claim every region in club.tally.regions { club.rules.can_count_spec(region) }
 }
 
-// A lost credit is wanted by the name that it had, and nobody is sent after a call that could
+// A lost credit is shown by the name that it had, and nobody is sent after a call that could
 // never have a credit of its own.
 pub proof fn stations_go_by_short_calls(club: Club) {
   claim every slot, _ in club.tally.credits { club.rules.station(slot) == slot }
   claim every slot: Slot {
-    if club.wants(slot) { club.rules.station(slot) == slot }
+    if club.shows_need_for(slot) { club.rules.station(slot) == slot }
   }
 
   prove every call: Text {
@@ -77,11 +77,11 @@ pub proof fn wrong_rules_lose_nothing(club: Club, wrong: Rules) {
   claim if club.under(wrong).under(club.rules) returns back {
     back.logs == club.logs
       and back.tally == club.tally
-      and (every slot, _ in club.needed { back.needed.has(slot) })
+      and (every slot, _ in club.kept_needs { back.kept_needs.has(slot) })
       and (every station: Slot {
-        if club.wants(station) { back.wants(station) }
+        if club.shows_need_for(station) { back.shows_need_for(station) }
       })
-      and every region in club.needed_regions { back.needed_regions.has(region) }
+      and every region in club.kept_region_needs { back.kept_region_needs.has(region) }
   }
 
   back = club.under(wrong).under(club.rules)

@@ -164,8 +164,8 @@ pub fn Follower.forget(edit self, name: Text) -> Bool {
     log.contacts.is_empty() or @club.logs.get(each_name) == log
   }
 
-  claim identical(@club.needed, (old @club).needed)
-    and identical(@club.needed_regions, (old @club).needed_regions)
+  claim identical(@club.kept_needs, (old @club).kept_needs)
+    and identical(@club.kept_region_needs, (old @club).kept_region_needs)
 
   _ = @files.swap_remove(name)
   @club.forget(name)
