@@ -2,6 +2,7 @@
 part club_saving, club_spec
 
 import bytes { Bytes }
+import ./batch { Batch }
 import ./contact { Contact, Slot }
 import ./logbook { Logbook }
 import ./progress { is_cut_rewrite }
@@ -14,17 +15,14 @@ import ./rules { Multiplier, Rules, short_calls_stay }
 import ./score { Entry, Logs, Tally }
 
 // Each need is kept in the form that it counted in, even if the rules now put it out of reach or
-// shorten its call, since later rules may not.
-//
-// Changes that are accepted together make a batch. The tallies between them depend on the order of
-// the logs and never count, so the needs are only brought up to date when the batch ends.
+// shorten its call, since later rules may not. The kept needs only change when a batch ends.
 pub type Club {
   pub readonly logs: Logs,
   pub readonly rules: Rules,
   pub readonly tally: Tally,
   pub readonly kept_needs: Map<Slot, Entry>,  // in order of loss, with the last credited contact
   pub readonly kept_region_needs: Set<Multiplier>,
-  pub readonly before_batch: Tally? = none,  // none between batches
+  pub readonly batch: Batch = Batch.new(),  // the changes that don't count yet
 }
   // The tally is never out of date.
   claim score.is_count_of(@tally, @logs, @rules)
@@ -37,14 +35,14 @@ pub type Club {
   claim every slot, lost in @kept_needs { lost.contact.slot == slot }
   claim every slot, credit in @counted().credits { credit.contact.slot == slot }
 
-pub type Outcome = unchanged | accepted(Report) | held(Hold)
+pub type Outcome = unchanged | accepted | held(Hold)
 
 pub fn Club.new(take logs: Logs, take rules: Rules = Rules {}) -> Club {
   tally = score.count(logs, rules)
   Club { logs, rules, tally, kept_needs: Map(), kept_region_needs: Set() }
 }
 
-// This is the only way that a contact is added, changed or withdrawn.
+// This is the only way that a contact is added, changed or withdrawn. It's part of a batch.
 pub fn Club.offer(edit self, name: Text, found: Logbook, writer: Writer) -> Outcome {
   claim if result is :held(_) { identical(self, old self) } else { @logs.get(name) == found }
   claim if result is :unchanged { identical(self, old self) }
@@ -80,7 +78,13 @@ pub fn Club.offer(edit self, name: Text, found: Logbook, writer: Writer) -> Outc
   claim identical(@rules, old @rules)
 
   claim @has_same_past(old self)
-  claim if result is :accepted(report) { report.announces(old @tally, @tally) }
+
+  // An accepted version adds its report to the batch.
+  claim if result is :accepted {
+    @batch.reports.last() is some(report)
+      and report.announces(old @tally, @tally)
+      and @batch.reports == (old @batch).reports + [report]
+  }
 
   if @logs.get(name) is some(accepted) {
     if accepted == found { return :unchanged }
@@ -91,8 +95,8 @@ pub fn Club.offer(edit self, name: Text, found: Logbook, writer: Writer) -> Outc
   @logs[name] = found
   before = replace(edit @tally, score.count(@logs, @rules))
   report = Report.new(name, previous, found, @rules, before, @tally)
-  if @before_batch is none { @before_batch = before }
-  :accepted(report)
+  @batch.add(before, report)
+  :accepted
 }
 
 // Counts the same logs afresh under other rules, as part of a batch.
@@ -102,7 +106,7 @@ pub fn Club.change_rules(edit self, rules: Rules) {
 
   @rules = rules
   before = replace(edit @tally, score.count(@logs, @rules))
-  if @before_batch is none { @before_batch = before }
+  @batch.add(before, none)
 }
 
 // Those that are struck out or excluded are among them.
@@ -127,21 +131,17 @@ pub fn Club.forget(edit self, name: Text) -> Bool {
   true
 }
 
-// Makes the tally count, and leaves the batch's reports with only the needs that it has really
-// made.
-pub fn Club.end_batch(edit self, edit reports: List<Report>) {
-  claim @before_batch is none and @remembers(old self)
+// Makes the tally count, brings the needs up to date, and returns the batch's reports.
+pub fn Club.end_batch(edit self) -> List<Report> {
+  claim @is_between_batches() and @remembers(old self)
   claim identical(@logs, old @logs) and identical(@rules, old @rules)
   claim identical(@tally, old @tally)
-  claim if old @before_batch is none { identical(self, old self) }
-  claim reports.size == (old reports).size
-  claim if old @before_batch is some(before) {
-    every at, report in reports { report.is_narrowed((old reports)[at], before, @tally) }
-  }
+  claim if (old self).is_between_batches() { identical(self, old self) }
+  claim (old @batch).is_reported_by(result, @tally)
 
-  before = @before_batch.take() else return
+  before = @batch.before else return []
   update_needs(edit @kept_needs, edit @kept_region_needs, before, @tally)
-  for edit report in reports { report.keep_needs_between(before, @tally) }
+  replace(edit @batch, Batch()).into_reports(@tally)
 }
 
 fn update_needs(

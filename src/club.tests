@@ -9,14 +9,9 @@ const end = "END-OF-LOG:"
 
 fn finished_log(samples: [Sample]) -> Logbook { logbook.parse(file_of_samples(samples) + end) }
 
-fn Club.finish(edit self) {
-  var reports = List<Report>()
-  @end_batch(edit reports)
-}
-
 fn Club.give_log(edit self, name: Str, log: Logbook) -> Outcome {
   outcome = @offer(name, log, :done)
-  @finish()
+  _ = @end_batch()
   outcome
 }
 
@@ -28,15 +23,15 @@ test "credit passes down the line, and then the station is needed again until it
   _ = club.give("ann", ["1200 20 K1A MA"])
   _ = club.give("bob", ["1201 20 K1A ME"])
 
-  expect club.give("ann", ["X 1200 20 K1A MA"]) is :accepted(_)
+  expect club.give("ann", ["X 1200 20 K1A MA"]) == :accepted
   expect club.tally.credits.values().map(credit => credit.log) == ["bob"]
   expect club.kept_stations().is_empty()
     and club.kept_region_needs.map(region => region.name()) == ["MA"]
 
-  expect club.give("bob", [end]) is :accepted(_)
+  expect club.give("bob", [end]) == :accepted
   expect club.kept_stations() == ["K1A on 20m"] and club.tally.score() == 0
 
-  expect club.give("cy", ["1300 20 K1A MA"]) is :accepted(_)
+  expect club.give("cy", ["1300 20 K1A MA"]) == :accepted
   expect club.kept_stations().is_empty()
     and club.kept_region_needs.map(region => region.name()) == ["ME"]
 }
@@ -84,7 +79,7 @@ fn Club.restart(edit self, rules: Str) {
   saved = bytes.try_decode<Saved>(bytes.encode(@to_saved())) else panic("it reads back")
   self = Club.restore(saved) else panic("it can be restored")
   @change_rules(rules_file.parse(rules))
-  @finish()
+  _ = @end_batch()
 }
 
 fn Club.needs_on_board(self) -> List<Text> { needs_on(Board.new(self, [])) }
@@ -196,13 +191,8 @@ test "logs that are rewritten together make needs of just what counted before an
 ) {
   var club = Club.new(Map()), model = Model()
   for logs in batches {
-    var reports = List<Report>()
-    for operator, samples in logs {
-      found = finished_log(samples)
-      if club.offer("op{operator}", found, :done) is :accepted(report) { reports.push(report) }
-    }
-
-    club.end_batch(edit reports)
+    for operator, samples in logs { _ = club.offer("op{operator}", finished_log(samples), :done) }
+    reports = club.end_batch()
     model.logs = copy logs[..]
     lost = model.accept()
     expect Set.of(needs_printed(reports.map(report => report.to_text()).join(""))) == lost
@@ -215,7 +205,7 @@ test "a need shows the contact that counted, and not one that the credit passed 
   _ = club.give("ann", ["1200 20 K1A MA"])
   _ = club.give("bob", ["1201 20 K1A ME"])
   for name in ["ann", "bob"] { _ = club.offer(name, log_of([end]), :done) }
-  club.finish()
+  _ = club.end_batch()
   expect club.kept_needs.values().map(lost => lost.log) == ["ann"]
   expect club.needs_on_board() == ["K1A on 20m", "region MA"]
 }

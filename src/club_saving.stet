@@ -13,7 +13,7 @@ pub data Saved {
 pub Saved is Bytes { is_saved = true }
 
 pub fn Club.to_saved(self) -> Saved {
-  proved require @before_batch is none
+  proved require @is_between_batches()
   claim @matches(result)
 
   Saved { logs: @logs, needed: @kept_needs, needed_regions: @kept_region_needs, rules: @rules }
@@ -34,7 +34,7 @@ pub fn Club.restore(take saved: Saved) -> Club? {
 }
 
 pub spec fn Club.matches(self, saved: Saved) -> Bool {
-  @before_batch is none
+  @is_between_batches()
     and @logs == saved.logs
     and @rules == saved.rules
     and @kept_needs == saved.needed
@@ -42,7 +42,7 @@ pub spec fn Club.matches(self, saved: Saved) -> Bool {
 }
 
 pub proof fn saved_reads_back(club: Club) {
-  require club.before_batch is none
+  require club.is_between_batches()
   claim if bytes.encode(club.to_saved()) returns file
       and bytes.try_decode<Saved>(file) returns read_back {
     read_back is some(saved) and club.matches(saved)

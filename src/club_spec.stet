@@ -1,8 +1,11 @@
-// The terms that the claims about the club use, and its lemmas. None of this runs.
+// The terms that the claims about the club use, and its lemmas. None of this runs in the program.
 part of club
 
+// Every change that's been accepted has counted.
+pub spec fn Club.is_between_batches(self) -> Bool { @batch.before is none }
+
 // The last tally that has counted.
-pub spec fn Club.counted(self) -> Tally { @before_batch else @tally }
+pub spec fn Club.counted(self) -> Tally { @batch.before else @tally }
 
 // It's on a listed band and has no credit there, and it's needed again under one of its calls.
 pub spec fn Club.shows_need_for(self, station: Slot) -> Bool {
@@ -39,7 +42,7 @@ spec fn Club.has_known_region(self, region: Multiplier) -> Bool {
 // Striking out or excluding a contact costs the club nothing that another contact could be credited
 // for.
 pub proof fn nothing_worked_is_needed(club: Club) {
-  require club.before_batch is none
+  require club.is_between_batches()
   claim every _, log in club.logs {
     every contact in log.contacts {
       contact.is_struck
@@ -73,7 +76,7 @@ pub proof fn stations_go_by_short_calls(club: Club) {
 
 // Going back from the wrong rules gives the same logs, credits and regions, and every old need.
 pub proof fn wrong_rules_lose_nothing(club: Club, wrong: Rules) {
-  require club.before_batch is none
+  require club.is_between_batches()
   claim if club.under(wrong).under(club.rules) returns back {
     back.logs == club.logs
       and back.tally == club.tally
@@ -91,8 +94,7 @@ pub proof fn wrong_rules_lose_nothing(club: Club, wrong: Rules) {
 // A proof can only call what edits nothing.
 fn Club.under(take self, rules: Rules) -> Club {
   var club = self
-  var reports = List<Report>()
   club.change_rules(rules)
-  club.end_batch(edit reports)
+  _ = club.end_batch()
   club
 }

@@ -34,14 +34,15 @@ pub fn Follower.new(take club: Club, settle: SettlingTime) -> Follower { Followe
 pub fn Follower.is_holding(self, name: Str) -> Bool { @files.get(name)?.held is not none }
 
 // `openness` has to be found out before the file is read. Otherwise a writer could finish and
-// close it in between, and half a file would pass for a closed one.
+// close it in between, and half a file would pass for a closed one. Returns whether the club
+// changed.
 pub fn Follower.see(
   edit self,
   name: Text,
   take sight: Sight,
   openness: Openness,
   now: MonotonicTime,
-) -> Report? {
+) -> Bool {
   // A file that's missing or can't be read changes nothing.
   claim if old sight is :unreadable(_) { identical(@club, old @club) }
 
@@ -78,10 +79,10 @@ pub fn Follower.see(
   }
 
   // Every change to the club is reported, so that it gets published.
-  claim if result is none { identical(@club, old @club) }
+  claim if not result { identical(@club, old @club) }
 
   if @files.get(name) is some(known) and known.sight == sight {
-    if known.held is none { return none }
+    if known.held is none { return false }
   } else {
     held = copy @files.get(name)?.held
     @files[name] = File { sight, unchanged_since: now, held }
@@ -102,11 +103,11 @@ pub fn Follower.see(
       :held(why) => "its latest version is held, because {why.message}"
       :unchanged => {
         file.held = none
-        return none
+        return false
       }
-      :accepted(report) => {
+      :accepted => {
         file.held = none
-        return report
+        return true
       }
     }
   }
@@ -122,7 +123,7 @@ pub fn Follower.see(
   is_news = writer is not :active or held.warning is none and now >= held.since + @settle
   if is_news { held.warning = problem }
   file.held = held
-  none
+  false
 }
 
 // When this file was first seen as it is now, with nothing else seen since.
@@ -134,20 +135,22 @@ spec fn Follower.is_settling(self, name: Text, sight: Sight, now: MonotonicTime)
   now < @first_seen(name, sight, now) + @settle
 }
 
-// Call this after each look at the logs, with its reports and the time that it began.
-pub fn Follower.end_batch(edit self, edit reports: List<Report>, began: MonotonicTime) {
-  claim @club.before_batch is none
-  claim if old @club.before_batch is none { identical(@club, old @club) }
+// Call this after each look at the logs, with the time that it began.
+pub fn Follower.end_batch(edit self, began: MonotonicTime) -> List<Report> {
+  claim @club.is_between_batches()
+  claim if (old @club).is_between_batches() { identical(@club, old @club) }
 
-  @club.end_batch(edit reports)
+  reports = @club.end_batch()
 
   // Edits that were found together are looked at again together, so that they make one batch too.
-  last_change = @files.map((_, file) => file.unchanged_since).max() else return
+  last_change = @files.map((_, file) => file.unchanged_since).max() else return reports
   for _, edit file in @files {
     if file.unchanged_since >= began and edit file.held is some(held) {
       held.next_look = last_change + @settle
     }
   }
+
+  reports
 }
 
 // Every name that's worth a look even if the folder doesn't list it.

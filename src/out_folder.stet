@@ -58,7 +58,7 @@ pub fn OutFolder.load(self) -> Club {
 
 // The logs are saved first, so that no crash can lose a contact that has been on the board.
 pub fn OutFolder.publish(self, accepted: Club, shown: Board) {
-  proved require accepted.before_batch is none and shown.shows(accepted)
+  proved require accepted.is_between_batches() and shown.shows(accepted)
   claim before io.Folder.save(_, name, contents, _, is_durable) {
     if io.Folder.save.calls.size == 0 {
       name == state_name and contents == bytes.encode(accepted.to_saved()) and is_durable

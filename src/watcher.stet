@@ -8,7 +8,6 @@ import ./follower { Follower, Openness, SettlingTime }
 import ./log_folder { LogFolder }
 import ./out_folder { OutFolder }
 import ./printer { Print }
-import ./report { Report }
 import ./rules { Rules }
 
 pub data Timing { settle: SettlingTime, poll: Duration }
@@ -26,7 +25,7 @@ unique type Watcher {
 }
   // No change to the club can go unpublished without our knowing.
   claim @is_stale or @published is some(shown) and shown.shows(@follower.club)
-  claim @is_stale or @follower.club.before_batch is none
+  claim @is_stale or @follower.club.is_between_batches()
 
 // Only returns if it can't start, or is canceled.
 pub fn watch(logs: Path, out: Path, rules: Rules, timing: Timing) {
@@ -74,14 +73,12 @@ fn Watcher.round(edit self, changed: Changed, print: Print) {
   var complaint: Text? = none
   @events.keep_watching() catch e { complaint = "can't use inotify, so only polling: {e}" }
   began = Clock.monotonic()
-  var reports = @look(changed) catch e {
+  @look(changed) catch e {
     complaint = "can't read the logs: {e}"
     @lose_folder()
-    []
   }
 
-  @follower.end_batch(edit reports, began)
-  for report in reports {
+  for report in @follower.end_batch(began) {
     if report.is_news() { @news.add(report.to_text()) }
   }
 
@@ -93,19 +90,17 @@ fn Watcher.round(edit self, changed: Changed, print: Print) {
 }
 
 // The folder is opened anew each time, in case it has been replaced.
-fn Watcher.look(edit self, changed: Changed) -> List<Report> {
+fn Watcher.look(edit self, changed: Changed) {
   folder = LogFolder.open(@logs)
   names = match changed {
     :these(some_names) => copy some_names
     :all => folder.names() + @follower.names()
   }
 
-  var reports = List<Report>()
-  for name in Set.of(names).keys().sorted() { reports.push(@look_at(folder, name) else continue) }
-  reports
+  for name in Set.of(names).keys().sorted() { @look_at(folder, name) }
 }
 
-fn Watcher.look_at(edit self, folder: LogFolder, name: Text) -> Report? {
+fn Watcher.look_at(edit self, folder: LogFolder, name: Text) {
   // A writer could close the file just after it's read, so the question has to come first.
   claim before LogFolder.has_writer(_, _) { LogFolder.read never called }
 
@@ -142,15 +137,13 @@ fn Watcher.look_at(edit self, folder: LogFolder, name: Text) -> Report? {
   sight = follower.Sight.contents(folder.read(name)) catch e {
     if e.reason is :missing and not @follower.club.has_contacts_in(name) {
       if @follower.forget(name) { @is_stale = true }
-      return none
+      return
     }
 
     follower.Sight.unreadable(kept("it can't be read ({e.reason})"))
   }
 
-  report = @follower.see(name, sight, openness, Clock.monotonic())
-  if report is not none { @is_stale = true }
-  report
+  if @follower.see(name, sight, openness, Clock.monotonic()) { @is_stale = true }
 }
 
 fn Watcher.openness(self, folder: LogFolder, name: Str) -> Openness {
@@ -175,7 +168,7 @@ fn Watcher.lose_folder(edit self) {
 fn kept(problem: Str) -> Text { "{problem}, so any contacts that were accepted still stand" }
 
 fn Watcher.publish(edit self) {
-  proved require @follower.club.before_batch is none
+  proved require @follower.club.is_between_batches()
 
   // It's only up to date once the files have been written.
   claim if succeeds { not @is_stale }
