@@ -10,7 +10,7 @@ const end = "END-OF-LOG:"
 fn finished_log(samples: [Sample]) -> Logbook { logbook.parse(file_of_samples(samples) + end) }
 
 fn Club.give_log(edit self, name: Str, log: Logbook) -> Outcome {
-  outcome = @offer(name, log, :done)
+  outcome = @offer(name, log, :idle(:closed))
   _ = @end_batch()
   outcome
 }
@@ -191,7 +191,10 @@ test "logs that are rewritten together make needs of just what counted before an
 ) {
   var club = Club.new(Map()), model = Model()
   for logs in batches {
-    for operator, samples in logs { _ = club.offer("op{operator}", finished_log(samples), :done) }
+    for operator, samples in logs {
+      _ = club.offer("op{operator}", finished_log(samples), :idle(:closed))
+    }
+
     reports = club.end_batch()
     model.logs = copy logs[..]
     lost = model.accept()
@@ -204,7 +207,7 @@ test "a need shows the contact that counted, and not one that the credit passed 
   var club = Club.new(Map())
   _ = club.give("ann", ["1200 20 K1A MA"])
   _ = club.give("bob", ["1201 20 K1A ME"])
-  for name in ["ann", "bob"] { _ = club.offer(name, log_of([end]), :done) }
+  for name in ["ann", "bob"] { _ = club.offer(name, log_of([end]), :idle(:closed)) }
   _ = club.end_batch()
   expect club.kept_needs.values().map(lost => lost.log) == ["ann"]
   expect club.needs_on_board() == ["K1A on 20m", "region MA"]

@@ -4,13 +4,10 @@ import ./board { Warning }
 import ./club { Club }
 import ./logbook
 import ./report { Report }
-import ./rewrites { Writer, only_adds_spec }
+import ./rewrites { Openness, Writer, only_adds_spec }
 
 // What one look at a file found.
 pub type Sight = contents(List<u8>) | unreadable(reason: Text)
-
-// Whether any program has a file open for writing.
-pub type Openness = open | maybe_open | closed
 
 pub type SettlingTime = Duration where it > 0s, "has to be more than 0s"
 
@@ -62,8 +59,7 @@ pub fn Follower.see(
       and old sight is :contents(bytes)
       and found == logbook.parse(bytes)
       and (writer is :active) == (old self).is_settling(name, old sight, now)
-      and (writer is :has_open) == (writer is not :active and openness is :open)
-      and (writer is :done) == (writer is not :active and openness is :closed)
+      and if writer is :idle(told) { told == openness }
   }
 
   // So a file that has just changed withdraws nothing, and nor does a shorter one that may be open.
@@ -90,13 +86,7 @@ pub fn Follower.see(
 
   edit file = @files[name]
   settles_at = file.unchanged_since + @settle
-  writer: Writer = match openness {
-    _ if now < settles_at => :active
-    :open => :has_open
-    :maybe_open => :may_have_open
-    :closed => :done
-  }
-
+  writer: Writer = if now < settles_at { :active } else { :idle(openness) }
   problem = match file.sight {
     :unreadable(reason) => copy reason
     :contents(bytes) => match @club.offer(name, logbook.parse(bytes), writer) {
@@ -115,8 +105,8 @@ pub fn Follower.see(
   var held = file.held.take() else Held { since: now }
   held.next_look = match writer {
     :active => max(settles_at, held.next_look else settles_at)  // end_batch may have put it off
-    :has_open | :may_have_open => now + @settle
-    :done => none
+    :idle(:open | :maybe_open | :not_asked) => now + @settle
+    :idle(:closed) => none
   }
 
   // Every rewrite is held for a moment, which isn't news, and doesn't replace an earlier warning.

@@ -10,18 +10,21 @@ import ./contact { Contact }
 import ./logbook { BadLine, Logbook }
 import ./progress { is_cut_rewrite }
 
-// What's known about a file's writer.
-pub type Writer =
-  | active         // the file has changed within the settling time
-  | has_open       // it hasn't, but a program has it open for writing
-  | may_have_open  // or one may have, and the system can't say
-  | done
+// Whether any program has a file open for writing.
+pub type Openness =
+  | open
+  | maybe_open  // the system can't say, and there's reason to think so
+  | closed
+  | not_asked
+
+// What's known about a file's writer. It's active if the file has changed within the settling time.
+pub type Writer = active | idle(Openness)
 
 // Why a version isn't accepted.
 pub table Hold | message: Str {
   unsettled    | "it's still changing"
   partial_line | "its last line is unfinished"
-  still_open   | "a program still has it open for writing"
+  open         | "a program still has it open for writing"
   maybe_open   | "a program may still have it open for writing. If none does, open it for writing and close it, as a plain touch does, or restart the watcher"
   damaged      | "a contact is gone or changed, and a new line can't be read. Mend or delete it"
   cut_short    | "it may have been cut short. If it's complete, add the line END-OF-LOG:"
@@ -40,10 +43,10 @@ pub fn judge(accepted: Logbook, found: Logbook, writer: Writer) -> Verdict {
   }
 
   claim if is_logged_after_cut(accepted, found) { result is not :rewrite }
-  claim if result is :hold(:still_open) { writer is :has_open }
+  claim if result is :hold(:open) { writer is :idle(:open) }
 
   // A finished rewrite that's marked as such is never refused.
-  claim if writer is :done
+  claim if writer is :idle(:closed)
       and not found.has_partial_line
       and not gains_bad_line_spec(accepted, found) {
     if found.final_end_marks > 0 and found.inner_end_marks >= accepted.inner_end_marks {
@@ -54,12 +57,12 @@ pub fn judge(accepted: Logbook, found: Logbook, writer: Writer) -> Verdict {
   if only_adds(accepted, found) { return :append }
 
   // Nothing in a file is believed until it has settled and ends with a whole line.
-  if writer is :active { return :hold(:unsettled) }
+  :idle(openness) = writer else return :hold(:unsettled)
   if found.has_partial_line { return :hold(:partial_line) }
 
   // These are README.md's three ways to accept an edit, and any one is enough.
   revision = Revision.new(accepted, found)
-  doubt = revision.doubt(writer)
+  doubt = revision.doubt(openness)
   is_finished = revision.has_resumed_logging()
     or doubt is none and adds_end_mark(accepted, found)
     or doubt is none and revision.is_as_complete_as_before()
@@ -89,13 +92,12 @@ fn Revision.new(accepted: Logbook, found: Logbook) -> Revision {
 }
 
 // A reason not to trust the way that the file ends.
-fn Revision.doubt(self, writer: Writer) -> Hold? {
-  match writer {
+fn Revision.doubt(self, openness: Openness) -> Hold? {
+  match openness {
     // Even an end mark may be left over from the old version, if that's being overwritten in place.
-    :has_open => :still_open
-    :may_have_open => :maybe_open
-    :active => :unsettled
-    :done => if @is_damaged() { :damaged } else { none }
+    :open => :open
+    :maybe_open | :not_asked => :maybe_open
+    :closed => if @is_damaged() { :damaged } else { none }
   }
 }
 

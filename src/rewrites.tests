@@ -7,15 +7,15 @@ const c = "1204 40 K3A PA"
 const d = "1206 40 K4A GA"
 const end = "END-OF-LOG:"
 
-fn verdict(before: [Str], after: [Str], writer: Writer = :done) -> Verdict {
+fn verdict(before: [Str], after: [Str], writer: Writer = :idle(:closed)) -> Verdict {
   judge(log_of(before), log_of(after), writer)
 }
 
 test "an append is accepted at once, and a rewrite when its writer is done" {
-  expect verdict([a], [a, b], each(Writer.all)) == :append
+  expect verdict([a], [a, b], each(Writer.active, :idle(each(Openness.all)))) == :append
   expect verdict([a, b, c], [a, c], :active) == :hold(:unsettled)
-  expect verdict([a, b, c], [a, c, end], :has_open) == :hold(:still_open)
-  expect verdict([a, b, c], [a, c, end], :may_have_open) == :hold(:maybe_open)
+  expect verdict([a, b, c], [a, c, end], :idle(:open)) == :hold(:open)
+  expect verdict([a, b, c], [a, c, end], :idle(each(:maybe_open, :not_asked))) == :hold(:maybe_open)
   expect verdict([a, b, c], [a, c]) == :rewrite
 }
 
@@ -40,17 +40,17 @@ test "deleting the last contact takes an end mark, or a newer contact" {
 }
 
 test "a program that keeps its log open is believed once it logs another contact" {
-  expect verdict([a, b, c], [a, c], :has_open) == :hold(:still_open)
-  expect verdict([a, b, c], [a, c, d], each(:has_open, :may_have_open)) == :rewrite
+  expect verdict([a, b, c], [a, c], :idle(:open)) == :hold(:open)
+  expect verdict([a, b, c], [a, c, d], :idle(each(:open, :maybe_open, :not_asked))) == :rewrite
 }
 
 test "a program that keeps its log open can set back the time of its last contact" {
-  expect verdict([a, b, "2304 40 K3A PA"], [a, b, c, d], :has_open) == :rewrite
+  expect verdict([a, b, "2304 40 K3A PA"], [a, b, c, d], :idle(:open)) == :rewrite
 }
 
 // A stalled writer that's inserting those lines before the last one leaves the same file.
 test "an open log is held if its last contact is deleted and the new ones are all earlier" {
-  expect verdict([a, "2304 40 K9A PA"], [a, b, c, d], :has_open) == :hold(:still_open)
+  expect verdict([a, "2304 40 K9A PA"], [a, b, c, d], :idle(:open)) == :hold(:open)
 }
 
 type Fix = strike | region | time | call
@@ -69,12 +69,12 @@ test "whatever a log's times were, a correction in an open file is believed at t
   }
 
   lines.push("1201 20 K9A OH")
-  expect judge(accepted, log_of(lines.map(line => line[..])), :has_open) == :rewrite
+  expect judge(accepted, log_of(lines.map(line => line[..])), :idle(:open)) == :rewrite
 }
 
 test "a writer that stalls after inserting contacts in the last minute withdraws nothing" {
   // It has yet to write b.
-  expect verdict([a, b], [a, "1202 20 K8A OH", "1202 20 K9A OH"], :has_open) == :hold(:still_open)
+  expect verdict([a, b], [a, "1202 20 K8A OH", "1202 20 K9A OH"], :idle(:open)) == :hold(:open)
 }
 
 test "one new contact after a rewrite has died doesn't confirm that two were lost" {
@@ -87,15 +87,15 @@ test "a new contact with the old last one's call or minute doesn't confirm that 
 
 // These two pin the limits that README.md gives. Each file is also that of a finished edit.
 test "what's appended after a rewrite has died can pass for a finished edit" {
-  expect verdict([a, b, c], [a, d, "1208 20 K5A OH"], each(:done, :has_open)) == :rewrite
+  expect verdict([a, b, c], [a, d, "1208 20 K5A OH"], :idle(each(:closed, :open))) == :rewrite
   expect verdict([a, b, c], [a, each(c, end)]) == :rewrite
   expect verdict([a, b, each(c, "X {c}")], [a, "X {c}"]) == :rewrite  // c has followed an X-.
 }
 
 test "a rewrite that inserts, reorders or overwrites lines, and stops, can pass for a finished edit" {
   expect verdict([a, b], [a, "1202 20 K5A OH"]) == :rewrite        // It's inserting that before b.
-  expect verdict([a, b], [a, c], :has_open) == :rewrite            // The same, out of time order.
-  expect verdict([a, d, b], [a, b, c], :has_open) == :rewrite      // It's inserting c and sorting.
+  expect verdict([a, b], [a, c], :idle(:open)) == :rewrite         // The same, out of time order.
+  expect verdict([a, d, b], [a, b, c], :idle(:open)) == :rewrite   // It's inserting c and sorting.
   expect verdict([a, b, c], [c]) == :rewrite                       // It's reversing the log.
   expect verdict([a, b, c], [a, "1201 20 K5A OH", c]) == :rewrite  // b is overwritten in place.
 }
@@ -129,7 +129,8 @@ fn each_marks() -> Marks {
 test "wherever a log's end marks are, a strike is only held if the last one has gone" {
   (was, now) = (each_marks(), each_marks())
   expected: Verdict = if was[3] and not now[3] { :hold(:cut_short) } else { :rewrite }
-  expect judge(with_marks([a, b, c], was), with_marks([a, "X {b}", c], now), :done) == expected
+  expect judge(with_marks([a, b, c], was), with_marks([a, "X {b}", c], now), :idle(:closed))
+    == expected
 }
 
 test "a log that ended with a mark isn't finished without one" {
@@ -165,7 +166,7 @@ test "an unreadable line that has only moved isn't a new one" {
 
 test "a doubled line doesn't show that logging has resumed" {
   // This is the log being reversed in place, with one line still to write.
-  expect verdict([a, b, c], [c, b, c], :has_open) == :hold(:still_open)
+  expect verdict([a, b, c], [c, b, c], :idle(:open)) == :hold(:open)
 }
 
 test "a file that's being sorted another way isn't finished just because its old end is there" {
@@ -208,10 +209,10 @@ test "a rewrite is held wherever it's cut, and accepted when it's whole" {
   if edits[3] is :delete or is_last_corrected and after.size < before.size { after.push(end) }
   accepted = log_of(before.map(line => line[..]))
   whole = file(after.map(line => line[..]))
-  expect judge(accepted, logbook.parse(whole), :done) is not :hold(_)
+  expect judge(accepted, logbook.parse(whole), :idle(:closed)) is not :hold(_)
   for size in 0..whole.size {
     found = logbook.parse(whole.bytes[..size])
-    if judge(accepted, found, :done) is :hold(_) { continue }
+    if judge(accepted, found, :idle(:closed)) is :hold(_) { continue }
     expect found.contacts == logbook.parse(whole).contacts
   }
 }
@@ -284,7 +285,8 @@ fn cuts(rewrite: BusyRewrite, filler: Filler = :nothing) -> List<Cut> {
 }
 
 fn withdraws_none_of(owed: [Contact], accepted: Logbook, found: Logbook) -> Bool {
-  judge(accepted, found, :done) is :hold(_) or owed.all(contact => found.contacts.has(contact))
+  judge(accepted, found, :idle(:closed)) is :hold(_)
+    or owed.all(contact => found.contacts.has(contact))
 }
 
 test "wherever a busy log's rewrite is cut, no contact that it has yet to write is withdrawn" (
@@ -338,7 +340,7 @@ test "a deletion and a strike of the same call are accepted, unless they could b
 test "a mended line isn't taken for the last contact's correction, or for a new contact" {
   mended = each("1204 20 K5A OH", "1203 20 K3A PA", "1205 20 K5A OH")
   expect verdict([a, "oops", c], [a, mended]) == :hold(:cut_short)
-  expect verdict([a, "oops", c], [a, mended], :has_open) == :hold(:still_open)
+  expect verdict([a, "oops", c], [a, mended], :idle(:open)) == :hold(:open)
   expect verdict([a, "oops", c], [a, mended, c]) == :rewrite
 }
 
@@ -367,7 +369,8 @@ test "any one line of a busy log can be corrected, struck out, mended or deleted
         none
       }
 
-      expect (if judge(accepted, found, :done) is :hold(why) { why } else { none }) == expected
+      expect (if judge(accepted, found, :idle(:closed)) is :hold(why) { why } else { none })
+        == expected
     }
   }
 }

@@ -36,7 +36,7 @@ pub spec fn looks_unfinished(accepted: Logbook, found: Logbook, writer: Writer) 
   is_shorter = found.contacts.size < accepted.contacts.size
   writer is :active
     or found.has_partial_line
-    or is_shorter and (writer is not :done or lacks_ending(accepted, found))
+    or is_shorter and (writer is not :idle(:closed) or lacks_ending(accepted, found))
 }
 
 // It has no end mark, and it had one before, or is just the start of what it was, or has nothing
@@ -79,7 +79,7 @@ pub proof fn stalling_withdraws_nothing(
   writer: Writer,
   to_come: [Contact],
 ) {
-  require writer is :has_open | :may_have_open
+  require writer is not :idle(:closed)
   require is_in_time_order(accepted.contacts), is_in_time_order(found.contacts + to_come)
   claim if judge(accepted, found, writer) returns verdict {
     verdict is :hold(_) or every kept in to_come {

@@ -4,10 +4,11 @@ import tasks
 import ./board { Board, Warning }
 import ./club { Club }
 import ./events { Changed, Events }
-import ./follower { Follower, Openness, SettlingTime }
+import ./follower { Follower, SettlingTime }
 import ./log_folder { LogFolder }
 import ./out_folder { OutFolder }
 import ./printer { Print }
+import ./rewrites { Openness }
 import ./rules { Rules }
 
 pub data Timing { settle: SettlingTime, poll: Duration }
@@ -128,11 +129,7 @@ fn Watcher.look_at(edit self, folder: LogFolder, name: Text) {
   claim before LogFolder.read(_, _) { Clock.monotonic never called }
 
   // Asking can hold up the log's own program for an instant, so we only ask when it matters.
-  openness: Openness = if @follower.is_holding(name) {
-    @openness(folder, name)
-  } else {
-    :maybe_open
-  }
+  openness: Openness = if @follower.is_holding(name) { @openness(folder, name) } else { :not_asked }
 
   sight = follower.Sight.contents(folder.read(name)) catch e {
     if e.reason is :missing and not @follower.club.has_contacts_in(name) {
@@ -161,7 +158,7 @@ fn Watcher.lose_folder(edit self) {
 
   sight = follower.Sight.unreadable(kept("its folder can't be read"))
   for name in @follower.names() {
-    _ = @follower.see(name, sight, :maybe_open, Clock.monotonic())
+    _ = @follower.see(name, sight, :not_asked, Clock.monotonic())
   }
 }
 
