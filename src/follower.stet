@@ -77,70 +77,93 @@ pub fn Follower.see(
   // Every change to the club is reported, so that it gets published.
   claim if not result { identical(@club, old @club) }
 
-  if @files.get(name) is some(known) and known.sight == sight {
-    if known.held is none { return false }
-  } else {
-    held = copy @files.get(name)?.held
-    @files[name] = File { sight, unchanged_since: now, held }
-  }
-
+  has_changed = record(edit @files, name, sight, now)
   edit file = @files[name]
-  settles_at = file.unchanged_since + @settle
-  writer: Writer = if now < settles_at { :active } else { :idle(openness) }
+  if not has_changed and file.held is none { return false }
+
+  writer = file.writer(openness, now, @settle)
   problem = match file.sight {
     :unreadable(reason) => copy reason
-    :contents(bytes) => match @club.offer(name, logbook.parse(bytes), writer) {
-      :held(why) => "its latest version is held, because {why.message}"
-      :unchanged => {
+    :contents(bytes) => {
+      outcome = @club.offer(name, logbook.parse(bytes), writer)
+      :held(why) = outcome else {
         file.held = none
-        return false
+        return outcome is :accepted
       }
-      :accepted => {
-        file.held = none
-        return true
-      }
+
+      "its latest version is held, because {why.message}"
     }
   }
 
-  var held = file.held.take() else Held { since: now }
-  held.next_look = match writer {
-    :active => max(settles_at, held.next_look else settles_at)  // end_batch may have put it off
-    :idle(:open | :maybe_open | :not_asked) => now + @settle
-    :idle(:closed) => none
-  }
-
-  // Every rewrite is held for a moment, which isn't news, and doesn't replace an earlier warning.
-  is_news = writer is not :active or held.warning is none and now >= held.since + @settle
-  if is_news { held.warning = problem }
-  file.held = held
+  file.hold(problem, writer, now, @settle)
   false
 }
 
-// When this file was first seen as it is now, with nothing else seen since.
-spec fn Follower.first_seen(self, name: Text, sight: Sight, now: MonotonicTime) -> MonotonicTime {
-  if @files.get(name) is some(file) and file.sight == sight { file.unchanged_since } else { now }
+// Returns whether this differs from what was last seen. If so, the file has to settle anew.
+fn record(edit files: Map<Text, File>, name: Text, take sight: Sight, now: MonotonicTime) -> Bool {
+  if files.get(name) is some(known) and known.sight == sight { return false }
+  held = copy files.get(name)?.held
+  files[name] = File { sight, unchanged_since: now, held }
+  true
 }
 
-spec fn Follower.is_settling(self, name: Text, sight: Sight, now: MonotonicTime) -> Bool {
-  now < @first_seen(name, sight, now) + @settle
+fn File.settles_at(self, settle: SettlingTime) -> MonotonicTime { @unchanged_since + settle }
+
+fn File.writer(self, openness: Openness, now: MonotonicTime, settle: SettlingTime) -> Writer {
+  if now < @settles_at(settle) { :active } else { :idle(openness) }
 }
 
-// Call this after each look at the logs, with the time that it began.
-pub fn Follower.end_batch(edit self, began: MonotonicTime) -> List<Report> {
+fn File.hold(
+  edit self,
+  take problem: Text,
+  writer: Writer,
+  now: MonotonicTime,
+  settle: SettlingTime,
+) {
+  var held = @held.take() else Held { since: now }
+  held.next_look = held.time_to_look_again(writer, @settles_at(settle), now + settle)
+  if held.is_worth_a_warning(writer, now, settle) { held.warning = problem }
+  @held = held
+}
+
+// A closed file that has settled needs no look until it changes.
+fn Held.time_to_look_again(
+  self,
+  writer: Writer,
+  settles_at: MonotonicTime,
+  retry_at: MonotonicTime,
+) -> MonotonicTime? {
+  match writer {
+    :active => max(settles_at, @next_look else settles_at)  // It may be waiting for other edits.
+    :idle(:open | :maybe_open | :not_asked) => retry_at
+    :idle(:closed) => none
+  }
+}
+
+// Every rewrite is held for a moment, which isn't news, and doesn't replace an earlier warning.
+fn Held.is_worth_a_warning(self, writer: Writer, now: MonotonicTime, settle: SettlingTime) -> Bool {
+  writer is not :active or @warning is none and now >= @since + settle
+}
+
+// Call this after each look at the logs.
+pub fn Follower.end_batch(edit self) -> List<Report> {
   claim @club.is_between_batches()
   claim if (old @club).is_between_batches() { identical(@club, old @club) }
 
-  reports = @club.end_batch()
+  @club.end_batch()
+}
 
-  // Edits that were found together are looked at again together, so that they make one batch too.
-  last_change = @files.map((_, file) => file.unchanged_since).max() else return reports
+// Puts off the next look at each edit that's been found since `began` until the last of them has
+// settled, so that they make one batch.
+pub fn Follower.settle_together(edit self, began: MonotonicTime) {
+  claim identical(@club, old @club)
+
+  last_settles_at = @files.map((_, file) => file.settles_at(@settle)).max() else return
   for _, edit file in @files {
     if file.unchanged_since >= began and edit file.held is some(held) {
-      held.next_look = last_change + @settle
+      held.next_look = last_settles_at
     }
   }
-
-  reports
 }
 
 // Every name that's worth a look even if the folder doesn't list it.
@@ -174,4 +197,13 @@ pub fn Follower.due(self, now: MonotonicTime) -> List<Text> {
 
 pub fn Follower.warnings(self) -> List<Warning> {
   @files.filter_map((name, file) => Warning { log: name, message: try file.held?.warning })
+}
+
+// When this file was first seen as it is now, with nothing else seen since.
+spec fn Follower.first_seen(self, name: Text, sight: Sight, now: MonotonicTime) -> MonotonicTime {
+  if @files.get(name) is some(file) and file.sight == sight { file.unchanged_since } else { now }
+}
+
+spec fn Follower.is_settling(self, name: Text, sight: Sight, now: MonotonicTime) -> Bool {
+  now < @first_seen(name, sight, now) + @settle
 }

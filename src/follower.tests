@@ -38,20 +38,20 @@ test "an edit is accepted once it has stayed the same for the settling time, wit
 test "edits that one look finds are due together, however long it takes to read them" {
   var follower = following([a, b, c])
   _ = follower.see("bob", :contents(file([a, b]).into_bytes()), :closed, Clock.monotonic())
-  _ = follower.end_batch(Clock.monotonic())
+  follower.settle_together(Clock.monotonic())
 
   began = Clock.monotonic()
   follower.after(10ms, [b, c])
   _ = tasks.sleep(10ms)
   _ = follower.see("bob", :contents(file([b]).into_bytes()), :closed, Clock.monotonic())
-  _ = follower.end_batch(began)
+  follower.settle_together(began)
   if each(false, true) { follower.after(100ms, [b, c]) }  // A poll comes while they settle.
   expect follower.next_look() == began + 1020ms
   expect follower.due(began + 1019ms).is_empty() and follower.due(began + 1020ms) == ["ann", "bob"]
 
   // A later edit doesn't keep an earlier one waiting.
   follower.after(500ms, [a, c])
-  _ = follower.end_batch(Clock.monotonic())
+  follower.settle_together(Clock.monotonic())
   expect follower.due(began + 1020ms) == ["bob"]
 }
 

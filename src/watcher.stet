@@ -79,7 +79,8 @@ fn Watcher.round(edit self, changed: Changed, print: Print) {
     @lose_folder()
   }
 
-  for report in @follower.end_batch(began) {
+  @follower.settle_together(began)
+  for report in @follower.end_batch() {
     if report.is_news() { @news.add(report.to_text()) }
   }
 
