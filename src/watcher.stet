@@ -13,19 +13,23 @@ import ./rules { Rules }
 
 pub data Timing { settle: SettlingTime, poll: Duration }
 
+// `file_warnings` are the follower's, on files that are held or can't be read. They can change
+// while the club doesn't, so we keep them to compare. The board mixes them with its warnings on
+// lines.
+data Published { board: Board, file_warnings: List<Warning> }
+
 unique type Watcher {
   logs: Path,
   events: Events,
   out: OutFolder,
   follower: Follower,
-  published: Board? = none,
-  published_warnings: List<Warning> = [],
+  published: Published? = none,
   is_stale: Bool = true,  // what's published may be out of date
   news: Text = "",        // what to print once it has been
   complaint: Text? = none,
 }
   // No change to the club can go unpublished without our knowing.
-  claim @is_stale or @published is some(shown) and shown.shows(@follower.club)
+  claim @is_stale or @published is some(last) and last.board.shows(@follower.club)
   claim @is_stale or @follower.club.is_between_batches()
 
 // Only returns if it can't start, or is canceled.
@@ -172,17 +176,17 @@ fn Watcher.publish(edit self) {
   claim if succeeds { not @is_stale }
   claim if old @is_stale and not @is_stale { OutFolder.publish returned _ }
 
-  warnings = @follower.warnings()
-  if @out.reopen_if_lost() or warnings != @published_warnings { @is_stale = true }
+  file_warnings = @follower.warnings()
+  if @out.reopen_if_lost() or @published?.file_warnings != file_warnings { @is_stale = true }
   if not @is_stale { return }
 
-  shown = Board.new(@follower.club, warnings)
+  shown = Board.new(@follower.club, file_warnings)
   @out.publish(@follower.club, shown)
 
-  known = Set.of(@published?.warnings else [])
+  known = Set.of(@published?.board.warnings else [])
   for warning in shown.warnings {
     if not known.has(warning) { @news.add("warning: {warning.describe()}\n") }
   }
 
-  (@published, @published_warnings, @is_stale) = (shown, warnings, false)
+  (@published, @is_stale) = (Published { board: shown, file_warnings }, false)
 }
