@@ -38,80 +38,106 @@ pub fn Logbook.rows(self) -> List<Row> {
   rows
 }
 
-const header_tags: List<Text> = [
-  "START-OF-LOG", "CALLSIGN", "CONTEST", "CERTIFICATE", "CLAIMED-SCORE", "CLUB", "CREATED-BY",
-  "EMAIL", "GRID-LOCATOR", "LOCATION", "NAME", "OPERATORS", "OFFTIME", "SOAPBOX", "ARRL-SECTION",
-  "END-OF-LOG",
-]
-
-const header_prefixes: List<Text> = ["CATEGORY", "ADDRESS", "X-"]
-const end_mark = "END-OF-LOG:"
 pub const byte_order_mark = "\u{feff}"
 
-// A last line with no line break isn't read as a contact, since the rest of it may still be coming.
 pub fn parse(file: [u8]) -> Logbook {
   lines = (file.strip_prefix(byte_order_mark) else file).split('\n').list()
   var log = Logbook {}
-  for index, untrimmed in lines {
-    var line = untrimmed.trim()
+  for index, line in lines {
     has_line_break = index < lines.size - 1
-
-    // An end mark needs no line break, so the next contact may be appended to its line.
-    if begins_with(line, end_mark) {
-      rest = line[end_mark.size..].trim()
-      ends_here = rest.is_empty() or begins_with(rest, "QSO:") or begins_with(rest, "X-QSO:")
-      if ends_here or has_line_break { log.final_end_marks += 1 }
-      if ends_here { line = rest }
-    }
-
-    if not has_line_break {
-      log.has_partial_line = not line.is_empty()
-      break
-    }
-
-    parsed = parse_line(line) catch problem {
-      contacts_before = log.contacts.size
-      log.bad_lines.push(BadLine { number: index + 1, problem, text: line, contacts_before })
-      continue
-    }
-
-    log.contacts.push(parsed else continue)
-    log.inner_end_marks += replace(edit log.final_end_marks, 0)
+    if has_line_break { log.add_line(index + 1, line.trim()) } else { log.add_tail(line.trim()) }
   }
 
   log
 }
 
-// Returns none for a blank line, a comment or a header.
-fn parse_line(line: [u8]) -> Contact? {
-  if line.is_empty() or line.starts_with("#") { return none }
-  (before_colon, some(rest)) = line.cut(':') else fail Problem.unknown_tag
-  tag = before_colon.utf8_lossy().upper_ascii()
-  if tag == "QSO" { return contact.parse(rest, false) }
-  if tag == "X-QSO" { return contact.parse(rest, true) }
-  if not is_header(tag) { fail Problem.unknown_tag }
-  if has_joined_contact(line) { fail Problem.joined }
-  none
+fn Logbook.add_line(edit self, number: Int, line: [u8]) {
+  if line.is_empty() or line.starts_with("#") { return }
+  (tag, rest) = cut_tag(line)
+  match tag {
+    :contact | :struck_contact => {
+      parsed = contact.parse(rest, tag is :struck_contact) catch problem {
+        return @add_bad_line(number, line, problem)
+      }
+
+      @contacts.push(parsed)
+      @inner_end_marks += replace(edit @final_end_marks, 0)
+    }
+    :end_mark => {
+      // The mark needs no line break, so the next contact may have been appended to its line.
+      @final_end_marks += 1
+      if is_contact(rest.trim()) {
+        @add_line(number, rest.trim())
+      } else {
+        @check_header(number, line)
+      }
+    }
+    :header => @check_header(number, line)
+    :unknown => @add_bad_line(number, line, :unknown_tag)
+  }
+}
+
+// What follows the last line break isn't read, since the rest of it may still be coming. Only an
+// end mark counts there, by itself or with the start of a contact after it.
+fn Logbook.add_tail(edit self, tail: [u8]) {
+  (tag, rest) = cut_tag(tail)
+  if tag is :end_mark and (rest.is_empty() or is_contact(rest.trim())) {
+    @final_end_marks += 1
+    @has_partial_line = not rest.is_empty()
+  } else {
+    @has_partial_line = not tail.is_empty()
+  }
+}
+
+fn Logbook.check_header(edit self, number: Int, line: [u8]) {
+  if has_joined_contact(line) { @add_bad_line(number, line, :joined) }
+}
+
+fn Logbook.add_bad_line(edit self, number: Int, line: [u8], problem: Problem) {
+  @bad_lines.push(BadLine { number, problem, text: line, contacts_before: @contacts.size })
 }
 
 // It goes by a contact's shape, so that one with a typo is noticed too.
 fn has_joined_contact(header: [u8]) -> Bool {
-  upper = header.upper_ascii()
-  var rest = upper[..]
-  while rest.cut_bytes("QSO:").1 is some(after) {
+  var rest = header
+  while rest.cut(':') is (before, some(after)) {
     rest = after.trim_start()
-
-    // No later QSO: can have more words after it.
-    if rest.first() is some('0'..='9') { return rest.words().count() >= contact.min_words }
+    if rest.first() is some('0'..='9')
+        and tag_named(before.last_items(contact_tag.size)) is :contact {
+      // No later QSO: can have more words after it.
+      return rest.words().count() >= contact.min_words
+    }
   }
 
   false
 }
 
-fn begins_with(line: [u8], tag: Str) -> Bool {
-  line.first_items(tag.size).equals_no_case_ascii(tag)
+// What the word before a colon makes of a line.
+type Tag = contact | struck_contact | end_mark | header | unknown
+
+const contact_tag = "QSO"
+
+const header_tags: List<Text> = [
+  "START-OF-LOG", "CALLSIGN", "CONTEST", "CERTIFICATE", "CLAIMED-SCORE", "CLUB", "CREATED-BY",
+  "EMAIL", "GRID-LOCATOR", "LOCATION", "NAME", "OPERATORS", "OFFTIME", "SOAPBOX", "ARRL-SECTION",
+]
+
+const header_prefixes: List<Text> = ["CATEGORY", "ADDRESS", "X-"]
+
+// Every tag is recognized here, in either case.
+fn tag_named(name: [u8]) -> Tag {
+  if name.equals_no_case_ascii(contact_tag) { return :contact }
+  if name.equals_no_case_ascii("X-QSO") { return :struck_contact }
+  if name.equals_no_case_ascii("END-OF-LOG") { return :end_mark }
+  is_header = header_tags.any(known => name.equals_no_case_ascii(known))
+    or header_prefixes.any(prefix => name.first_items(prefix.size).equals_no_case_ascii(prefix))
+  if is_header { :header } else { :unknown }
 }
 
-fn is_header(tag: Str) -> Bool {
-  header_tags.any(known => known == tag) or header_prefixes.any(prefix => tag.starts_with(prefix))
+// Returns a line's tag, and what follows its colon.
+fn cut_tag(line: [u8]) -> (Tag, [u8]) {
+  (name, some(rest)) = line.cut(':') else return (:unknown, line)
+  (tag_named(name), rest)
 }
+
+fn is_contact(line: [u8]) -> Bool { cut_tag(line).0 is :contact | :struck_contact }
