@@ -177,9 +177,11 @@ fn log_rows(names: [Text], logs: Logs, rules: Rules, tally: Tally) -> List<LogRo
   })
 }
 
+// A log's bad lines are listed up to this many, and so are its excluded contacts.
+//
 // Our own output may have been sent to a .log file beside the others. If every bad line got a new
 // warning, or the last warning had a count, each would cause another until the disk was full.
-const max_listed_lines = 10
+const max_warnings_of_a_kind = 10
 
 fn log_warnings(name: Str, log: Logbook, rules: Rules) -> List<Warning> {
   messages = line_messages(log) + exclusion_messages(log, rules)
@@ -187,9 +189,12 @@ fn log_warnings(name: Str, log: Logbook, rules: Rules) -> List<Warning> {
 }
 
 fn line_messages(log: Logbook) -> List<Text> {
-  var messages = log.bad_lines.first_items(max_listed_lines)
+  var messages = log.bad_lines.first_items(max_warnings_of_a_kind)
     .map(bad => "line {bad.number} isn't counted: {bad.problem.message}")
-  if log.bad_lines.size > max_listed_lines { messages.push("more lines can't be read either") }
+  if log.bad_lines.size > max_warnings_of_a_kind {
+    messages.push("more lines can't be read either")
+  }
+
   if log.has_partial_line {
     messages.push("the last line isn't counted until it has a line break")
   }
@@ -201,7 +206,10 @@ fn exclusion_messages(log: Logbook, rules: Rules) -> List<Text> {
   var messages = List<Text>()
   for contact in log.contacts {
     reason = rules.exclusion(contact) else continue
-    if messages.size == max_listed_lines { return messages + ["more contacts are excluded too"] }
+    if messages.size == max_warnings_of_a_kind {
+      return messages + ["more contacts are excluded too"]
+    }
+
     messages.push("{contact.describe()} is excluded: {reason.message}")
   }
 
