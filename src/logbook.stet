@@ -55,22 +55,13 @@ fn Logbook.add_line(edit self, number: Int, line: [u8]) {
   if line.is_empty() or line.starts_with("#") { return }
   (tag, rest) = cut_tag(line)
   match tag {
-    :contact | :struck_contact => {
-      parsed = contact.parse(rest, tag is :struck_contact) catch problem {
-        return @add_bad_line(number, line, problem)
-      }
-
-      @contacts.push(parsed)
-      @inner_end_marks += replace(edit @final_end_marks, 0)
-    }
+    :contact | :struck_contact => @add_contact(number, line)
     :end_mark => {
       // The mark needs no line break, so the next contact may have been appended to its line.
       @final_end_marks += 1
-      if is_contact(rest.trim()) {
-        @add_line(number, rest.trim())
-      } else {
-        @check_header(number, line)
-      }
+      after = rest.trim()
+      if after.is_empty() { return }
+      if is_contact(after) { @add_contact(number, after) } else { @check_header(number, line) }
     }
     :header => @check_header(number, line)
     :unknown => @add_bad_line(number, line, :unknown_tag)
@@ -89,6 +80,16 @@ fn Logbook.add_tail(edit self, tail: [u8]) {
   }
 }
 
+fn Logbook.add_contact(edit self, number: Int, line: [u8]) {
+  (tag, words) = cut_tag(line)
+  parsed = contact.parse(words, tag is :struck_contact) catch problem {
+    return @add_bad_line(number, line, problem)
+  }
+
+  @contacts.push(parsed)
+  @inner_end_marks += replace(edit @final_end_marks, 0)
+}
+
 fn Logbook.check_header(edit self, number: Int, line: [u8]) {
   if has_joined_contact(line) { @add_bad_line(number, line, :joined) }
 }
@@ -97,16 +98,16 @@ fn Logbook.add_bad_line(edit self, number: Int, line: [u8], problem: Problem) {
   @bad_lines.push(BadLine { number, problem, text: line, contacts_before: @contacts.size })
 }
 
-// It goes by a contact's shape, so that one with a typo is noticed too.
+// It goes by a contact's shape, so that one with a typo is noticed too. A joined tag has no known
+// start, and searching for it is several times faster than trying `tag_named` at every colon.
 fn has_joined_contact(header: [u8]) -> Bool {
-  var rest = header
-  while rest.cut(':') is (before, some(after)) {
+  upper = header.upper_ascii()
+  var rest = upper[..]
+  while rest.cut_bytes(joined_tag).1 is some(after) {
     rest = after.trim_start()
-    if rest.first() is some('0'..='9')
-        and tag_named(before.last_items(contact_tag.size)) is :contact {
-      // No later QSO: can have more words after it.
-      return rest.words().count() >= contact.min_words
-    }
+
+    // No later QSO: can have more words after it.
+    if rest.first() is some('0'..='9') { return rest.words().count() >= contact.min_words }
   }
 
   false
@@ -116,6 +117,7 @@ fn has_joined_contact(header: [u8]) -> Bool {
 type Tag = contact | struck_contact | end_mark | header | unknown
 
 const contact_tag = "QSO"
+const joined_tag = "{contact_tag}:"
 
 const header_tags: List<Text> = [
   "START-OF-LOG", "CALLSIGN", "CONTEST", "CERTIFICATE", "CLAIMED-SCORE", "CLUB", "CREATED-BY",
@@ -124,7 +126,7 @@ const header_tags: List<Text> = [
 
 const header_prefixes: List<Text> = ["CATEGORY", "ADDRESS", "X-"]
 
-// Every tag is recognized here, in either case.
+// Every line's tag is recognized here, in either case.
 fn tag_named(name: [u8]) -> Tag {
   if name.equals_no_case_ascii(contact_tag) { return :contact }
   if name.equals_no_case_ascii("X-QSO") { return :struck_contact }
