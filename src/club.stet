@@ -102,7 +102,7 @@ pub fn Club.offer(edit self, name: Text, found: Logbook, writer: Writer) -> Outc
 // Counts the same logs afresh under other rules, as part of a batch.
 pub fn Club.change_rules(edit self, rules: Rules) {
   claim @rules == rules and identical(@logs, old @logs)
-  claim @has_same_past(old self)
+  claim @has_same_past(old self) and identical(@batch.reports, (old @batch).reports)
 
   @rules = rules
   before = replace(edit @tally, score.count(@logs, @rules))
@@ -124,7 +124,7 @@ pub fn Club.forget(edit self, name: Text) -> Bool {
   // No contact is lost, and so no credit or need changes.
   claim every each_name, log in old @logs { log.contacts.is_empty() or @logs.get(each_name) == log }
   claim identical(@tally, old @tally) and identical(@rules, old @rules)
-  claim @has_same_past(old self)
+  claim @has_same_past(old self) and identical(@batch, old @batch)
 
   if not @logs.has(name) { return false }
   _ = @logs.swap_remove(name)

@@ -13,7 +13,7 @@ import ./progress { is_cut_rewrite }
 // Whether any program has a file open for writing.
 pub type Openness =
   | open
-  | maybe_open  // the system can't say, and there's reason to think so
+  | maybe_open  // the system didn't say, and it can't be ruled out
   | closed
   | not_asked
 
