@@ -117,7 +117,18 @@ fn Rules.multipliers_of(self, region: Text) -> List<Multiplier> {
   }
 
   if not @is_per_band { return [Multiplier { region }] }
-  Band.all.filter(band => @allows_band(band)).map(band => Multiplier { region, band })
+  listed = Band.all.filter(band => @allows_band(band)).map(band => Multiplier { region, band })
+
+  // Without these two steps, the proof takes most of a minute.
+  prove every each in listed {
+    each.region == region and each.band is some(band) and @allows_band_spec(band)
+  }
+
+  prove every band: Band {
+    if @allows_band_spec(band) { listed.has(Multiplier { region, band }) }
+  }
+
+  listed
 }
 
 // Whether some contact could earn it under these rules.
