@@ -11,9 +11,8 @@
 ## Other rules
 
 ### Reading logs
-- A log is known by its file's name. One that's removed or renamed keeps its contacts, so striking them out under a new name does nothing until the old one is retired. To retire a log, replace its contents with the line `END-OF-LOG:`. Once the board shows it with no contacts, it can be deleted.
 - Files whose names begin with a dot, and subfolders, are ignored. A link, a pipe, a folder or a file of more than 32 MiB (some 400,000 contacts) with a log's name can't be read: `watch` warns of it, and `count` fails.
-- A line that can't be read isn't counted. The first ten in each log are listed on the board.
+- A line that can't be read isn't counted, and the rest of its log still is.
 - A line that begins with `#` is a comment, whatever follows. Blanks may come between `END-OF-LOG:` and a contact on its line. The mark still counts if other text follows it, even with a contact joined to that.
 - Case doesn't matter in calls or regions, and zone 05 is zone 5. A suffix is compared as text, so 07 isn't 7.
 
@@ -37,7 +36,7 @@
 
 ### The output folder
 - Nothing is published or printed until it's saved. If saving fails, what was accepted still counts, but the old board stays, and the watcher tries again at each poll. A kill can lose printed lines, but not their effect on the board.
-- One watcher at a time may use an output folder. It refuses to start if accepted.state can't be decoded, or its needs contradict its logs. That file has no checksum.
+- One watcher at a time may use an output folder. It refuses to start if accepted.state can't be decoded, or its needs contradict its logs.
 - The output files are saved in the order accepted.state, worked.txt, score.json, score.txt, and a symbolic link stops that file and those after it. A hard link is just replaced. An accepted.state that's a link at the start is still read through it, so one that leads to a log, or out of the folder, keeps the watcher from starting.
 - A file that's removed from the output folder comes back at the next change.
 

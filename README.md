@@ -1,22 +1,30 @@
 # clubscore
 
-Follows a radio club's contest logs as the operators write and correct them, and keeps the shared
-score. When a contact is struck out, its credit passes to the next eligible one, or the operators
-are told that the station is needed again. It runs on Linux.
+In a radio contest, each of a club's operators logs contacts in a file, and rewrites that file to fix
+a typo. clubscore follows those files and keeps the club's shared score. When a contact is struck
+out, its credit passes to the next eligible one, or the operators are told that the station is needed
+again. If a file may be only half rewritten, its last good version stands. The program runs on Linux.
 
 ## Try it
 
+Run this from the top of the project. It starts the watcher on two logs, and then strikes out both of
+Ann's contacts.
+
     stet build -o tmp/clubscore
-    cd tmp && mkdir logs
+    cd "$(mktemp -d tmp/demo.XXXX)" && mkdir logs
     echo 'QSO: 14025 CW 2027-01-09 1200 W1AW 599 CT K1AB 599 MA' >> logs/ann.log
     echo 'QSO:  7025 CW 2027-01-09 1203 W1AW 599 CT K2CD 599 NY' >> logs/ann.log
     echo 'QSO: 14030 CW 2027-01-09 1201 W1AW 599 CT K1AB 599 MA' >> logs/bob.log
-    ./clubscore watch logs board &
+    ../clubscore watch logs board &
     sleep 1; sed -i 's/^QSO/X-QSO/' logs/ann.log
-    sleep 2; cat board/score.txt; kill $!
+    sleep 2; kill $!
 
-After the two new logs, it prints the correction, and then you see the board:
+The watcher prints each change as it accepts it:
 
+    ann.log: new log with 2 contacts, score 0 -> 4 (+4)
+      new region MA
+      new region NY
+    bob.log: new log with 1 contact, score 4 -> 4 (+0)
     ann.log: edited, score 4 -> 1 (-3)
       struck out K1AB on 20m (MA, 2027-01-09 1200)
       struck out K2CD on 40m (NY, 2027-01-09 1203)
@@ -24,41 +32,89 @@ After the two new logs, it prints the correction, and then you see the board:
       NEEDED AGAIN: K2CD on 40m
       NEEDED AGAIN: region NY
 
-- `clubscore watch LOGS OUT` runs until it's killed, which is safe at any time. In OUT it keeps
-  score.txt and score.json (the score, what's missing or needed again, and warnings), worked.txt
-  (who has each credit) and accepted.state (the accepted logs, for a restart). Use a new OUT for
-  each contest. `--settle 1s` is how long an edited log has to stay the same. Changes are noticed at
-  once by inotify, and `--poll 5s` is how often every log is read anyway, as a network disk needs.
-  OUT may be a symbolic link, but its four files may not. If one is, publishing fails, and the file
-  is named on standard error. The watcher carries on once the link is removed.
-- `clubscore count LOGS` prints the board for the files exactly as they are now, finished or not.
+It also publishes a board, which `cat board/score.txt` now shows:
 
-Either takes `--rules FILE`, exits with 2 for a wrong command line, and with 1 if it can't start.
+    Score: 1 (1 contact x 1 region)
+    Bands: 20m 1
+    Regions: MA
 
-## Logs and scoring
+    Log      Credited  Duplicates  Struck
+    ann.log         0           0       2
+    bob.log         1           0       0
 
-Each file in LOGS that ends in .log or .cbr is one operator's log, in Cabrillo. The region is the
-last word of the received exchange. To strike out a contact, change `QSO:` to `X-QSO:`, or delete it.
+    Needed again:
+      K2CD on 40m (NY), was in ann.log
+      region NY
 
-A program may append to a line that has no line break. Text after `END-OF-LOG:` that begins with
-`QSO:` or `X-QSO:` is read as if it had a line of its own, but keeps the mark's line number. Otherwise
-a contact that's joined to a header isn't counted, and is warned of if a `QSO:` there is followed by
-eight or more words, the first beginning with a digit. Case doesn't matter.
+## Running it
 
-So a joined contact **gets no warning** if its `QSO:` is mistyped or it's on a `#` line, nor, unless it
-directly follows `END-OF-LOG:`, if it has fewer words or its frequency doesn't begin with a digit. An
-edit that makes such a typo passes for a deletion. A header that only quotes a contact is warned of.
+`clubscore watch LOGS OUT` follows the logs in the folder LOGS until it's killed, which is safe at any
+time. Use a new OUT for each contest. The watcher keeps four files there:
 
-The score is the number of credited contacts times the number of regions among them. For each
-station and band, the earliest contact gets the credit. A tie goes to the log whose name sorts
-first, and then to the earlier line.
+- score.txt is the board. It has the score, what's missing or needed again, and any warnings.
+- score.json is the same board, for other programs to read.
+- worked.txt says who has the credit for each station and band, to check before you call.
+- accepted.state holds the accepted logs and the needs, so that a restart loses nothing.
 
-Changes that are accepted together, as at a start, make nothing needed again unless it counted before
-them and doesn't after.
+The watcher notices changes at once, by inotify. `--poll 5s` sets how often it reads every log anyway,
+as a network disk needs, and `--settle 1s` sets how long an edited log has to stay the same. Those are
+the defaults.
+
+`clubscore count LOGS` prints the board for the files exactly as they are now, finished or not.
+
+Both commands take a contest's own rules, as `--rules FILE`. They exit with 2 for a wrong command
+line, and with 1 if they can't start.
+
+## Logs and the score
+
+Each file in LOGS that ends in .log or .cbr is one operator's log, in the Cabrillo format. It may have
+headers, such as `CALLSIGN: W1AW`, and it has a line for each contact:
+
+    QSO: 14025 CW 2027-01-09 1200 W1AW 599 CT K1AB 599 MA
+
+| Words | What they mean |
+|-|-|
+| `14025` | The frequency in kHz gives the band, which is 20m here. From 50 MHz up, a designator such as `144` will do. |
+| `CW` | The mode doesn't affect the score. |
+| `2027-01-09 1200` | These are the date and the time of the contact. |
+| `W1AW 599 CT` | This is the club's own call, and the exchange that it sent: here a signal report and a region. |
+| `K1AB 599 MA` | This is the station that was worked, and the exchange that it sent back. **The last word is its region.** |
+
+The two exchanges must have the same number of words. A one-digit transmitter number may follow them.
+
+**The score is the number of credited contacts times the number of regions among them.** For each
+station and band, the earliest contact in any log gets the credit, and the others are duplicates. A
+tie goes to the log whose name sorts first, and then to the earlier line.
+
+To correct a contact, edit its line. To strike it out, change `QSO:` to `X-QSO:`, or delete the line.
+A station or a region that has counted, and no longer does, is listed as needed again. Changes that
+are accepted together, as at a start, make nothing needed again unless it counted before them and
+doesn't after.
+
+## When a log is held
+
+A new contact counts as soon as its line is complete. Any other edit is held until the file looks
+finished, which usually takes a second. Meanwhile the log's last accepted version stands, and
+contacts that are added to it wait too. If the hold lasts, the board has a warning that says why:
+
+| The warning says | What to do |
+|-|-|
+| it's still changing | Wait until the program has finished writing. |
+| its last line is unfinished | Finish or delete that line, and end the file with a line break. |
+| a program still has it open | Close the log in that program. Logging the next contact usually does it too. |
+| a program may still have it open | If you know that none does, run a plain `touch` on the file, or restart the watcher. |
+| a new line can't be read | Mend or delete that line. `clubscore count LOGS` gives its number. |
+| it may have been cut short | If contacts are missing by accident, **restore them before you log any more.** If the log is as you meant it, add the line `END-OF-LOG:` at its end. |
+| contacts used to follow its END-OF-LOG: line | If the log is as you meant it, add one more `END-OF-LOG:` line. |
+| it can't be read | Put the file back, or make it readable. Its accepted contacts still count. |
+
+A log is known by its file's name, so one that's removed or renamed keeps its contacts under the old
+name. To retire it, put just the line `END-OF-LOG:` in a file of that name. Once the board shows it
+with no contacts, not even struck ones, delete the file, and it leaves the board.
 
 ## A contest's own rules
 
-`--rules FILE` is read once, at the start:
+A rules file limits what counts. It's given as `--rules FILE`, and is read once, at the start:
 
     # Winter Sprint
     from 2027-01-09 1200
@@ -93,31 +149,25 @@ An OUT from an earlier version still opens, but that version may not open it aft
 
 ## When an edit is accepted
 
-An append counts as soon as its line is complete. Any other change is held, and the log's last
-accepted version stands, until the file has settled, ends with a whole line, and one of these is so:
+An edit is accepted once the file has settled and ends with a whole line, in any of three ways:
 
-1. No program has it open for writing, and it gets as far as its old last contact, or that contact's
-   correction, or still has every contact and isn't just the start of what it was. If the log ended
-   with `END-OF-LOG:`, it has to do so again.
-2. No program has it open for writing, and it ends with `END-OF-LOG:`. **This is how to confirm that
-   you meant to delete a log's last contacts,** since that looks just like a rewrite that died.
-3. It has as many contacts as before, and a new one at its end. That one is later than the old last
-   one, or else the file gets as far as that one and still has every station that it had from the
-   new contact's minute on. This lets a program keep its log open.
+1. **It's as complete as before.** No program has it open for writing, and it gets as far as its old
+   last contact, or that contact's correction, or still has every contact and isn't just the start of
+   what it was. If the log ended with `END-OF-LOG:`, it has to do so again.
+2. **It adds an end mark.** No program has it open for writing, and it ends with `END-OF-LOG:`. This
+   is how to confirm that you meant to delete a log's last contacts, since that looks just like a
+   rewrite that died.
+3. **Logging has resumed.** It has as many contacts as before, and a new one at its end. That one is
+   later than the old last one, or else the file gets as far as that one and still has every station
+   that it had from the new contact's minute on. This lets a program keep its log open.
 
 Contacts share minutes and calls, so a line that looks like the old last one may be an earlier line
 that was corrected or mended, or a new contact. Where the file could have stopped short in that way,
-it takes 2, or as many contacts as before. An edit that loses or changes a contact and gains an
-unreadable line takes 3, with a later contact, until that line is mended or deleted. A log that's
-held, missing or unreadable gets a warning on the board, which says why. But a missing one that had
-no contacts, not even struck ones, just leaves the board.
+it takes an end mark, or as many contacts as before. An edit that loses or changes a contact and
+gains an unreadable line is held until that line is mended or deleted, or logging resumes with a
+later contact.
 
-**A finished edit to another user's log can stay held.** Linux won't say whether such a log is open,
-so the watcher goes by whether its last write was followed by a close. Setting a closed file's time
-(`touch -c -m`) or cutting it to length by name looks just like a stalled writer's write. The board
-then says that the log may still be open. If you know that it isn't, release it by opening it for
-writing and closing it, as a plain `touch ann.log` does, or by restarting the watcher. To avoid this,
-run the watcher as the log's owner.
+## Limits
 
 ### What can't be caught
 
@@ -132,12 +182,64 @@ it lacks are withdrawn. They come back only if they're written again. There are 
   just after an `X-` is read as struck out.
 - **A rewrite that inserts or reorders lines, or overwrites in place, dies or stalls.** Changing both
   a contact's call and its minute counts as inserting one. A stalled writer is caught by its open
-  file, unless what it has written meets 3, as it can if the old or the new version is out of time
-  order. Nor is it caught if its open file can't be seen: on a network disk, or in another user's log
-  if inotify missed the write, as it does one from before the watcher started, or if a second writer
-  has closed the file since.
+  file, unless what it has written looks as if logging has resumed, as it can if the old or the new
+  version is out of time order. Nor is it caught if its open file can't be seen: on a network disk, or
+  in another user's log if inotify missed the write, as it does one from before the watcher started,
+  or if a second writer has closed the file since.
 
-## What's proved
+### Edits that stay held
+
+- **A finished edit to another user's log can stay held.** Linux won't say whether such a log is
+  open, so the watcher goes by whether its last write was followed by a close. Setting a closed file's
+  time (`touch -c -m`) or cutting it to length by name looks just like a stalled writer's write. The
+  board then says that the log may still be open. To avoid this, run the watcher as the log's owner.
+- In a log that's kept open, a new contact with the same call as a deleted one doesn't confirm that
+  deletion, so both wait for one more contact.
+- A DOS end-of-file byte (Ctrl-Z) is an unfinished last line, even after `END-OF-LOG:`. It's hard to
+  see, and the log's edits are held until it's removed.
+
+### Lines that are misread
+
+- **A contact can be joined to a header,** if a program appends to a line that has no line break.
+  Text after `END-OF-LOG:` that begins with `QSO:` or `X-QSO:` is read as if it had a line of its own,
+  but keeps the mark's line number. Any other joined contact isn't counted. It's warned of if its
+  `QSO:`, in either case, is followed by eight or more words, the first beginning with a digit. So is
+  a header that only quotes a contact.
+- **A joined contact gets no warning** if its `QSO:` is mistyped or it's on a `#` line. Nor does it,
+  unless it directly follows `END-OF-LOG:`, if it has fewer words or its frequency doesn't begin with
+  a digit. An edit that makes such a typo passes for a deletion.
+- Stray words in an exchange can be scored with no warning. `W1AW 3A CT K2CD 2A NY good op` counts as
+  station 2A in region OP, and `W1AW 599 CT K1AB 599 0` brings region 0. A `regions` line excludes both.
+- A file whose lines end in CR alone is read as one line. Such a log scores nothing, and such a rules
+  file limits nothing if it begins with a comment.
+- Only a log's first ten unreadable lines are listed, so a later mistake may not change the board.
+
+### The output folder
+
+- Don't point OUT at another contest's folder while the watcher runs, by moving a link or renaming
+  the folder. That contest's board and accepted.state are overwritten, with no message.
+- accepted.state has no checksum, so damage to it can go unnoticed. If it's deleted, a restart before
+  the next change loses every need.
+- OUT may be a symbolic link, but its four files may not. If one is, publishing fails, and the file is
+  named on standard error. The watcher carries on once the link is removed.
+- worked.txt pads every line to the longest call, so one enormous call can make it gigabytes long.
+
+### Speed, and other programs
+
+- With 200,000 contacts, a change to one log is published in about half a second. But everything is
+  counted again for each log that changes, so many logs at once are slow. Those contacts took 0.5 s to
+  start in 10 logs, and 11 s in 400.
+- A program that holds a write lease on one log stops the whole score, with no warning, until Linux
+  breaks the lease. That usually takes 45 s.
+- While an edit is held, the watcher's check for writers can very rarely make the log's own program
+  fail to open it, if that program uses `O_NONBLOCK`.
+
+## What's proved, and what's only tested
+
+What's proved holds for every input, and the compiler checks that. In short, the score is a fresh count
+of the accepted logs, each station has one credit on a band, no need is lost, and the kinds of
+unfinished file that are listed below withdraw nothing. Reading the files, timing and the wording of
+the output are only tested.
 
 The proofs start from logs and rules that have already been read into lines, and trust what Linux
 says of a file and the time.
@@ -199,22 +301,40 @@ In these, the old version is the last one that was accepted.
 - accepted.state is saved, durably, before the board's files are, and a failure stops the rest.
 
 **Only tested**
-- Reading Cabrillo, the rules file and an earlier version's state, and placing unreadable lines among
-  the contacts.
-- When each file is looked at, keeping inotify's record of unclosed writes, the other reasons to hold
-  an edit, and that finished edits get through.
-- Which changes are accepted together, and gathering their reports before any is printed.
-- Writing the board and the reports as text and JSON, the table of logs, warnings, worked.txt, the
-  rest of what's printed, which reason is given for an exclusion, and which lost contact is shown for
-  a station that had several calls.
-- That the disk keeps what's saved.
+- Tests alone cover reading Cabrillo, the rules file and an earlier version's state, and placing
+  unreadable lines among the contacts.
+- They cover when each file is looked at, inotify's record of unclosed writes, the other reasons to
+  hold an edit, and that finished edits get through.
+- They cover which changes are accepted together, and that their reports are then printed.
+- They cover writing the board and the reports as text and JSON, the table of logs, warnings,
+  worked.txt, the rest of what's printed, which reason is given for an exclusion, and which lost
+  contact is shown for a station that had several calls.
+- They check, on a simulated disk, that what's saved is kept.
 
 The tests cut rewrites of busy logs at every byte, try one-line edits to them, compare the whole
 watcher with a plain model across changes of rules, cut the power, fill the disk, and run the built
-program against real writers that stall and die. With 200,000 contacts, it publishes a change in
-about half a second.
+program against real writers that stall and die. It hasn't been tried on a real network disk.
 
 The runtime checks that the program writes only in OUT, and the compiler that only the code which
 opens that folder and publishes in it writes at all. So logs that are outside OUT are never written
 to. If OUT is LOGS or contains it, the files are proved to be saved only by a call that follows no
 link. That their names are never a log's is only tested.
+
+## Finding your way in the code
+
+A log's bytes go through these modules in src/, in this order.
+
+| Module | Its job |
+|-|-|
+| watcher | It looks at the files when events or the clock say to, and publishes the result. |
+| follower | It knows whether each file has settled, when to look again, and what to warn of. |
+| logbook, contact | They read a log's lines. |
+| rewrites, progress, changes | They decide whether an edit is finished. Start with `judge`. |
+| club, batch | They keep the accepted logs and the needs. |
+| score, rules | They give out the credits. |
+| board, report, out_folder | They write what's published, printed and saved. |
+
+A spec function named `f_spec` checks the function `f`, and the two must never be merged. Each
+module's tests are beside it, src/scenes/ runs the whole program on a simulated machine, and the
+scripts in test/ run the built program. NOTES.md has the rules that a change must keep. A change has
+to pass `stet prove --thorough`, and then `stet test --thorough --scripts`.
